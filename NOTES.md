@@ -1,0 +1,20 @@
+# Notes
+
+## Open questions
+- **May a printer pass?** The spec doesn't say, but "a rival never causes a jam when it has a safe
+  pick" suggests that one with no safe pick can be made to. So a printer may wait, but not twice
+  running while the case has a piece that their page needs. With free passes no rival would ever
+  be fined, and with none there'd be no choice between a risky pick and a lost turn.
+- **Is it a jam if one printer can finish, and the other two never can?** The spec says both "leaves
+  nobody able to finish" and "no order of finishing the open pages works". The second is taken as
+  the rule, so it's a jam, and the fine falls on the printer whose pick caused it.
+
+## Rules that must always hold
+1. Every piece of type is in the case or in exactly one page.
+2. A jam is declared when no order of finishing the open pages works, and only then.
+3. Whoever jams the shop pays the fine and returns their type, and nobody else loses anything.
+4. Type returns to the case only when its page is printed, or its holder jams the shop.
+5. A rival never causes a jam when it has a safe pick.
+6. The shop is never left stuck: while a page is open, somebody has a safe pick.
+7. The ledger credits each page to its printer, and blames only a printer who held type that the
+   blocked one was short of.
