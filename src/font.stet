@@ -1,0 +1,26 @@
+// The shop's whole supply of metal type.
+
+// `cast` is how many pieces of the character exist.
+pub table Character | hanja: Str | cast: Size {
+  sky               | "天"       | 4
+  river             | "江"       | 3
+  pine              | "松"       | 3
+  cloud             | "雲"       | 2
+  gate              | "門"       | 2
+  moon              | "月"       | 2
+  bell              | "鐘"       | 1
+  king              | "王"       | 1
+}
+
+pub fn Character.count_in(self, pieces: [Character]) -> Size {
+  pieces.count(piece => piece == self)
+}
+
+pub fn every_piece() -> List<Character> {
+  claim every character: Character { character.count_in(result) == character.cast }
+
+  Character.all.flat_map(character => List.filled(character.cast, character))
+}
+
+expect every_piece().size == 18
+expect Character.moon.count_in([:moon, :sky, :moon]) == 2
