@@ -5,6 +5,14 @@ import ./pages { Page }
 // The printers, in the order of their turns.
 pub type Printer = you | seokchan | daldam
 
+pub fn Printer.next(self) -> Printer {
+  match self {
+    :you => :seokchan
+    :seokchan => :daldam
+    :daldam => :you
+  }
+}
+
 // A page that has been claimed, and the pieces that are set in it so far.
 pub data OpenPage { page: Page, pieces: List<Character> = [] }
 
@@ -21,7 +29,10 @@ pub type Shop { pub readonly case: List<Character>, benches: [OpenPage?; 3] }
   // Nobody holds a piece that their page has no place for.
   claim every printer: Printer, character: Character { @lacks(printer, character) >= 0 }
 
-pub type PickResult = set | printed(Page)
+// `stuck` are the printers who could never have finished, and `returned` is the culprit's type.
+pub data Jam { stuck: List<Printer>, returned: List<Character> }
+
+pub type PickResult = set | printed(Page) | jammed(Jam)
 
 pub fn Shop.new() -> Shop {
   Shop { case: font.every_piece(), benches: [none, none, none] }
@@ -44,32 +55,199 @@ pub fn Shop.lacks(self, printer: Printer, character: Character) -> Int {
   character.count_in(open.page.text) - character.count_in(open.pieces)
 }
 
+pub fn Shop.needs_type(self, printer: Printer) -> Bool {
+  Character.all.any(character => @lacks(printer, character) > 0)
+}
+
 pub fn Shop.can_pick(self, printer: Printer, character: Character) -> Bool {
   @lacks(printer, character) > 0 and @in_case(character) > 0
 }
 
-pub fn Shop.open_page(edit self, printer: Printer, take page: Page) {
-  require not @has_page(printer)
-
-  @benches[Int(printer)] = OpenPage { page }
+// Whether the pages can be finished in this order, each from the case and the type that the earlier
+// ones give back. A printer with no page needs nothing and gives nothing back.
+spec fn Shop.order_works(self, first: Printer, second: Printer, third: Printer) -> Bool {
+  opaque
+  every c: Character {
+    @lacks(first, c) <= @in_case(c)
+      and @lacks(second, c) <= @in_case(c) + @held(first, c)
+      and @lacks(third, c) <= @in_case(c) + @held(first, c) + @held(second, c)
+  }
 }
 
-// Moves a piece from the case to the printer's page, and prints the page if that completes it.
+pub spec fn Shop.some_order_works(self) -> Bool {
+  @order_works(:you, :seokchan, :daldam)
+    or @order_works(:you, :daldam, :seokchan)
+    or @order_works(:seokchan, :you, :daldam)
+    or @order_works(:seokchan, :daldam, :you)
+    or @order_works(:daldam, :you, :seokchan)
+    or @order_works(:daldam, :seokchan, :you)
+}
+
+// Tries finishing the pages in this order, and returns who is left when one can't be finished.
+fn Shop.left_over(self, first: Printer, second: Printer, third: Printer) -> List<Printer> {
+  require first != second and first != third and second != third
+  claim result.is_empty() == @order_works(first, second, third)
+
+  if Character.all.any(c => @lacks(first, c) > @in_case(c)) { return [first, second, third] }
+  if Character.all.any(c => @lacks(second, c) > @in_case(c) + @held(first, c)) {
+    return [second, third]
+  }
+
+  proof last_can_finish(self, first, second, third)
+  []
+}
+
+// The printers who are left over by the order that gets furthest.
+fn Shop.stuck_printers(self) -> List<Printer> {
+  claim result.is_empty() == @some_order_works()
+
+  attempts = [
+    @left_over(:you, :seokchan, :daldam),
+    @left_over(:you, :daldam, :seokchan),
+    @left_over(:seokchan, :you, :daldam),
+    @left_over(:seokchan, :daldam, :you),
+    @left_over(:daldam, :you, :seokchan),
+    @left_over(:daldam, :seokchan, :you),
+  ]
+  attempts.min_by(printers => printers.size) else panic("there are six orders")
+}
+
+// The shop just after a piece has moved to the printer's page, before any printing or jam.
+pub fn Shop.with_piece_set(self, printer: Printer, character: Character) -> Shop {
+  require @can_pick(printer, character)
+  claim every other: Printer, c: Character {
+    moved = if other == printer and c == character { 1 } else { 0 }
+    result.held(other, c) == @held(other, c) + moved
+      and result.lacks(other, c) == @lacks(other, c) - moved
+  }
+
+  claim every other: Printer { other == printer or result.bench(other) == @bench(other) }
+
+  var case = copy @case, benches = copy @benches
+  at = case.find(character) else panic("a piece that can be picked is in the case")
+  edit open = benches[Int(printer)] else panic("a printer who can pick has a page")
+  open.pieces.push(case.remove(at))
+  Shop { case, benches }
+}
+
+pub fn Shop.is_safe_pick(self, printer: Printer, character: Character) -> Bool {
+  claim result
+    == (@can_pick(printer, character) and @with_piece_set(printer, character).some_order_works())
+
+  @can_pick(printer, character) and @with_piece_set(printer, character).stuck_printers().is_empty()
+}
+
+pub fn Shop.open_page(edit self, printer: Printer, take page: Page) {
+  require not @has_page(printer)
+  claim @bench(printer) == OpenPage { page: old page }
+  claim only_emptied(old self, self, printer)
+
+  // Claiming a page can't jam the shop, since that page can be finished last.
+  claim if (old self).some_order_works() { @some_order_works() }
+
+  @benches[Int(printer)] = OpenPage { page }
+  proof an_empty_page_jams_nobody(old self, self, printer)
+}
+
+// Moves a piece from the case to the printer's page. If that jams the shop, the printer keeps the
+// page but returns its type. If it completes the page, the page is printed.
 pub fn Shop.pick(edit self, printer: Printer, character: Character) -> PickResult {
   require @can_pick(printer, character)
 
-  at = @case.find(character) else panic("a piece that can be picked is in the case")
-  var open = @benches[Int(printer)].take() else panic("a printer who can pick has a page")
-  open.pieces.push(@case.remove(at))
-  if open.is_complete() {
-    @case.extend(open.pieces)
-    return :printed(open.page)
+  // A jam is declared exactly when no order of finishing the open pages works.
+  claim (result is :jammed(_))
+    == not (old self).with_piece_set(printer, character).some_order_works()
+
+  // Returning the culprit's type is always enough to clear a jam.
+  claim if (old self).some_order_works() { @some_order_works() }
+
+  // The picker keeps their type unless they print or jam, and nobody else's page is touched.
+  claim if result is :set {
+    self == (old self).with_piece_set(printer, character)
+  } else {
+    every c: Character { @held(printer, c) == 0 }
   }
 
-  @benches[Int(printer)] = open
-  :set
+  claim every other: Printer { other == printer or @bench(other) == (old self).bench(other) }
+
+  // A page is printed when its last piece is set, and not before.
+  claim if result is :printed(_) {
+    not (old self).with_piece_set(printer, character).needs_type(printer)
+  }
+
+  claim if result is :set { @needs_type(printer) }
+
+  self = @with_piece_set(printer, character)
+  stuck = @stuck_printers()
+  if not stuck.is_empty() {
+    OpenPage { page, pieces } = @close_page(printer)
+    @open_page(printer, page)
+    proof an_empty_page_jams_nobody(old self, self, printer)
+    return :jammed(Jam { stuck, returned: pieces })
+  }
+
+  if @needs_type(printer) { :set } else { :printed(@close_page(printer).page) }
 }
 
-fn OpenPage.is_complete(self) -> Bool {
-  Character.all.all(character => character.count_in(@pieces) == character.count_in(@page.text))
+// Takes the printer's page off their bench, and returns its type to the case.
+fn Shop.close_page(edit self, printer: Printer) -> OpenPage {
+  claim result == (old self).bench(printer) and not @has_page(printer)
+  claim only_emptied(old self, self, printer)
+  claim if (old self).some_order_works() { @some_order_works() }
+
+  open = @benches[Int(printer)].take() else panic("only an open page is closed")
+  @case.extend(open.pieces)
+  proof an_empty_page_jams_nobody(old self, self, printer)
+  open
+}
+
+// The printer now holds nothing, and the other benches are as they were.
+spec fn only_emptied(before: Shop, after: Shop, printer: Printer) -> Bool {
+  (every c: Character { after.held(printer, c) == 0 }) and every other: Printer {
+    other == printer or after.bench(other) == before.bench(other)
+  }
+}
+
+// Whoever goes last has all of the shop's type to draw on.
+proof fn last_can_finish(shop: Shop, first: Printer, second: Printer, last: Printer) {
+  require first != second and first != last and second != last
+  claim every c: Character {
+    shop.lacks(last, c) <= shop.in_case(c) + shop.held(first, c) + shop.held(second, c)
+  }
+
+  prove every c: Character { shop.lacks(last, c) + shop.held(last, c) <= c.cast }
+
+  all_type_is_somewhere(shop, first, second, last)
+}
+
+proof fn all_type_is_somewhere(shop: Shop, first: Printer, second: Printer, third: Printer) {
+  require first != second and first != third and second != third
+  claim every c: Character {
+    shop.in_case(c) + shop.held(first, c) + shop.held(second, c) + shop.held(third, c) == c.cast
+  }
+}
+
+// A printer who holds nothing can go last, while the other two keep their order.
+proof fn an_empty_page_jams_nobody(before: Shop, after: Shop, printer: Printer) {
+  require only_emptied(before, after, printer)
+  claim if before.some_order_works() { after.some_order_works() }
+
+  can_go_last(before, after, printer.next(), printer.next().next(), printer)
+  can_go_last(before, after, printer.next().next(), printer.next(), printer)
+}
+
+proof fn can_go_last(before: Shop, after: Shop, a: Printer, b: Printer, last: Printer) {
+  require a != b and a != last and b != last
+  require only_emptied(before, after, last)
+  claim if before.order_works(last, a, b)
+      or before.order_works(a, last, b)
+      or before.order_works(a, b, last) {
+    after.order_works(a, b, last)
+  }
+
+  all_type_is_somewhere(before, a, b, last)
+  all_type_is_somewhere(after, a, b, last)
+  last_can_finish(after, a, b, last)
+  prove after.bench(a) == before.bench(a) and after.bench(b) == before.bench(b)
+  prove every c: Character { after.in_case(c) == before.in_case(c) + before.held(last, c) }
 }
