@@ -65,7 +65,7 @@ pub fn Shop.can_pick(self, printer: Printer, character: Character) -> Bool {
 
 // Whether the pages can be finished in this order, each from the case and the type that the earlier
 // ones give back. A printer with no page needs nothing and gives nothing back.
-spec fn Shop.order_works(self, first: Printer, second: Printer, third: Printer) -> Bool {
+pub spec fn Shop.order_works(self, first: Printer, second: Printer, third: Printer) -> Bool {
   opaque
   every c: Character {
     @lacks(first, c) <= @in_case(c)
@@ -119,6 +119,10 @@ pub fn Shop.with_piece_set(self, printer: Printer, character: Character) -> Shop
     moved = if other == printer and c == character { 1 } else { 0 }
     result.held(other, c) == @held(other, c) + moved
       and result.lacks(other, c) == @lacks(other, c) - moved
+  }
+
+  claim every c: Character {
+    result.in_case(c) == @in_case(c) - (if c == character { 1 } else { 0 })
   }
 
   claim every other: Printer { other == printer or result.bench(other) == @bench(other) }
