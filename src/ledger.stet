@@ -1,0 +1,41 @@
+// The record of pages, fines and who blocked whom.
+import ./pages { Page }
+import ./shop { Printer }
+
+pub const fine = 3
+
+// `blocked_by` counts the turns that each printer, by seat, left this one with no safe pick.
+pub data Account { pages: Int = 0, earned: Int = 0, jams: Int = 0, blocked_by: [Int; 3] = [0; 3] }
+
+pub type Ledger { accounts: [Account; 3] }
+
+pub fn Account.coins(self) -> Int { @earned - @jams * fine }
+
+pub fn Ledger.new() -> Ledger { Ledger { accounts: [Account {}; 3] } }
+
+pub fn Ledger.account(self, printer: Printer) -> Account { @accounts[Int(printer)] }
+
+pub fn Ledger.record_page(edit self, printer: Printer, page: Page) {
+  edit account = @accounts[Int(printer)]
+  account.pages += 1
+  account.earned += page.pay()
+}
+
+pub fn Ledger.record_jam(edit self, printer: Printer) { @accounts[Int(printer)].jams += 1 }
+
+pub fn Ledger.record_blocked(edit self, printer: Printer, blockers: [Printer]) {
+  for holder in Printer.all {
+    if blockers.has(holder) { @accounts[Int(printer)].blocked_by[Int(holder)] += 1 }
+  }
+}
+
+pub fn Ledger.times_blocked(self, holder: Printer, printer: Printer) -> Int {
+  @account(printer).blocked_by[Int(holder)]
+}
+
+pub fn Ledger.pages_printed(self) -> Int { @accounts.sum(account => account.pages) }
+
+// The printers with the most coins.
+pub fn Ledger.leaders(self) -> List<Printer> {
+  Printer.all.filter(printer => @accounts.all(other => other.coins() <= @account(printer).coins()))
+}
