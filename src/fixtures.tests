@@ -1,4 +1,5 @@
 import ./font { Character }
+import ./game { Game, Move }
 import ./pages { Page }
 import ./shop { Printer, Shop }
 
@@ -9,4 +10,13 @@ pub fn shop_with(texts: [List<Character>]) -> Shop {
   var opened = Shop.new()
   for seat, text in texts { opened.open_page(Printer.all[seat], page_of(text)) }
   opened
+}
+
+// A game whose first pages have these texts. The printers have claimed the first three, and have
+// then made these moves.
+pub fn game_with(texts: [List<Character>], moves: [Move]) -> Game {
+  var started = Game.new(texts.map(text => page_of(text)) + pages.manuscript)
+  for _ in Printer.all { _ = started.play(:claim_page(0)) }
+  for move in moves { _ = started.play(move) }
+  started
 }

@@ -24,6 +24,17 @@ pub fn Ledger.record_page(edit self, printer: Printer, page: Page) {
 pub fn Ledger.record_jam(edit self, printer: Printer) { @accounts[Int(printer)].jams += 1 }
 
 pub fn Ledger.record_blocked(edit self, printer: Printer, blockers: [Printer]) {
+  spec before = (old self).account(printer)
+  claim every holder: Printer {
+    @times_blocked(holder, printer)
+      == before.blocked_by[Int(holder)] + (if blockers.has(holder) { 1 } else { 0 })
+  }
+
+  claim @account(printer) == Account { ..before, blocked_by: @account(printer).blocked_by }
+  claim every other: Printer {
+    other == printer or @account(other) == (old self).account(other)
+  }
+
   for holder in Printer.all {
     if blockers.has(holder) { @accounts[Int(printer)].blocked_by[Int(holder)] += 1 }
   }

@@ -143,20 +143,21 @@ pub fn Shop.is_safe_pick(self, printer: Printer, character: Character) -> Bool {
 
 pub fn Shop.open_page(edit self, printer: Printer, take page: Page) {
   require not @has_page(printer)
-  claim @bench(printer) == OpenPage { page: old page }
+  claim @bench(printer) == OpenPage { page: old page } and @needs_type(printer)
   claim only_emptied(old self, self, printer)
 
   // Claiming a page can't jam the shop, since that page can be finished last.
   claim if (old self).some_order_works() { @some_order_works() }
 
   @benches[Int(printer)] = OpenPage { page }
+  prove @lacks(printer, (old page).text[0]) > 0
   proof an_empty_page_jams_nobody(old self, self, printer)
 }
 
 // Moves a piece from the case to the printer's page. If that jams the shop, the printer keeps the
 // page but returns its type. If it completes the page, the page is printed.
 pub fn Shop.pick(edit self, printer: Printer, character: Character) -> PickResult {
-  require @can_pick(printer, character)
+  proved require @can_pick(printer, character)
 
   // A jam is declared exactly when no order of finishing the open pages works.
   claim (result is :jammed(_))
@@ -174,12 +175,14 @@ pub fn Shop.pick(edit self, printer: Printer, character: Character) -> PickResul
 
   claim every other: Printer { other == printer or @bench(other) == (old self).bench(other) }
 
-  // A page is printed when its last piece is set, and not before.
-  claim if result is :printed(_) {
-    not (old self).with_piece_set(printer, character).needs_type(printer)
+  // The page is printed when its last piece is set. Until then it stays on the bench.
+  claim if result is :printed(page) {
+    page == (old self).bench(printer)?.page
+      and not @has_page(printer)
+      and not (old self).with_piece_set(printer, character).needs_type(printer)
+  } else {
+    @bench(printer)?.page == (old self).bench(printer)?.page and @needs_type(printer)
   }
-
-  claim if result is :set { @needs_type(printer) }
 
   self = @with_piece_set(printer, character)
   stuck = @stuck_printers()

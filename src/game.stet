@@ -1,0 +1,156 @@
+// The contest: whose turn it is, what they may do, and what it earns or costs them.
+import random
+import ./blocking
+import ./font { Character }
+import ./ledger { Ledger }
+import ./pages { Page }
+import ./shop { Jam, Printer, Shop }
+
+pub const book_pages = 12
+const pages_on_offer = 3
+
+// `claim_page` holds a position among the offers, counted from 0.
+pub type Move = claim_page(Int) | pick(Character) | wait
+
+pub type Refusal =
+  | has_page
+  | has_no_page
+  | not_on_offer
+  | not_needed(Character)
+  | not_in_case(Character)
+  | must_pick
+
+pub type Outcome =
+  | claimed(Page)
+  | set(Character)
+  | printed(Character, Page)
+  | jammed(Character, Jam)
+  | waited
+
+// `has_passed` says who waited on their last turn although they could have picked.
+pub type Game {
+  pub readonly shop: Shop,
+  pub readonly ledger: Ledger,
+  pub readonly turn: Printer = :you,
+  unclaimed: List<Page>,
+  has_passed: [Bool; 3] = [false; 3],
+}
+  // No turn begins in a jammed shop, or with a finished page that hasn't been printed.
+  claim @shop.some_order_works()
+  claim every printer: Printer { @shop.has_page(printer) == @shop.needs_type(printer) }
+
+// Starts a game whose pages go on offer in this order.
+pub fn Game.new(take unclaimed: List<Page>) -> Game {
+  // Two pages may be left unfinished when the last one is printed.
+  require unclaimed.size >= book_pages + 2
+
+  Game { shop: Shop.new(), ledger: Ledger.new(), unclaimed }
+}
+
+pub fn Game.shuffled(seed: Int) -> Game {
+  var unclaimed = pages.manuscript, rng = random.new(seed)
+  rng.shuffle(edit unclaimed)
+  Game.new(unclaimed)
+}
+
+pub fn Game.offers(self) -> [Page] { @unclaimed.first_items(pages_on_offer) }
+
+pub fn Game.is_over(self) -> Bool { @ledger.pages_printed() >= book_pages }
+
+// Whether the case has any piece, safe or not, for the printer whose turn it is.
+pub fn Game.has_pick(self) -> Bool {
+  Character.all.any(character => @shop.can_pick(@turn, character))
+}
+
+pub fn Game.must_pick(self) -> Bool { @has_passed[Int(@turn)] and @has_pick() }
+
+pub fn Game.refusal(self, move: Move) -> Refusal? {
+  has_page = @shop.has_page(@turn)
+  match move {
+    :claim_page(_) if has_page => :has_page
+    :claim_page(at) => if 0 <= at < @offers().size { none } else { :not_on_offer }
+    :pick(_) | :wait if not has_page => :has_no_page
+    :pick(character) if @shop.lacks(@turn, character) == 0 => :not_needed(character)
+    :pick(character) => if @shop.in_case(character) > 0 { none } else { :not_in_case(character) }
+    :wait => if @must_pick() { :must_pick } else { none }
+  }
+}
+
+// Takes a turn, or fails with a Refusal.
+pub fn Game.play(edit self, move: Move) -> Outcome {
+  require not @is_over()
+  claim fails == ((old self).refusal(move) is not none)
+  claim if fails { self == old self }
+
+  // The only move that jams the shop is an unsafe pick.
+  claim if succeeds {
+    (result is :jammed(_, _))
+      == (move is :pick(character) and not (old @shop).is_safe_pick(old @turn, character))
+  }
+
+  // A printer is paid for printing and fined for jamming, and nothing else changes their purse.
+  claim if succeeds {
+    before = (old @ledger).account(old @turn)
+    after = @ledger.account(old @turn)
+    match result {
+      :printed(_, page) =>
+        after.coins() == before.coins() + page.pay() and after.pages == before.pages + 1
+      :jammed(_, _) => after.coins() == before.coins() - ledger.fine and after.pages == before.pages
+      else => after.coins() == before.coins() and after.pages == before.pages
+    }
+  }
+
+  // A printer gives back all of their type if they print or jam, and otherwise none of it.
+  claim if succeeds {
+    every c: Character {
+      if result is :printed(_, _) | :jammed(_, _) {
+        @shop.held(old @turn, c) == 0
+      } else {
+        @shop.held(old @turn, c) >= (old @shop).held(old @turn, c)
+      }
+    }
+  }
+
+  // The turn counts once against each printer who was blocking it, and against nobody else.
+  claim if succeeds {
+    blamed = blocking.blockers(old @shop, old @turn)
+    every holder: Printer {
+      @ledger.times_blocked(holder, old @turn)
+        == (old @ledger).times_blocked(holder, old @turn) + (if blamed.has(holder) { 1 } else { 0 })
+    }
+  }
+
+  // Nobody loses a coin, a page or a piece on another printer's turn.
+  claim every other: Printer {
+    if other != old @turn {
+      @ledger.account(other) == (old @ledger).account(other)
+        and @shop.bench(other) == (old @shop).bench(other)
+    }
+  }
+
+  if @refusal(move) is some(reason) { fail reason }
+  printer = @turn
+  @ledger.record_blocked(printer, blocking.blockers(@shop, printer))
+  @has_passed[Int(printer)] = move is :wait and @has_pick()
+  @turn = printer.next()
+
+  match move {
+    :wait => :waited
+    :claim_page(at) => {
+      page = @unclaimed.remove(at)
+      @shop.open_page(printer, page)
+      :claimed(page)
+    }
+    :pick(character) => match @shop.pick(printer, character) {
+      :set => :set(character)
+      :printed(page) => {
+        @ledger.record_page(printer, page)
+        :printed(character, page)
+      }
+      :jammed(jam) => {
+        @ledger.record_jam(printer)
+        :jammed(character, jam)
+      }
+    }
+  }
+}

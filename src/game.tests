@@ -1,0 +1,49 @@
+import ./fixtures { game_with, page_of }
+
+test "a claimed page is replaced from the manuscript" {
+  var game = Game.new(pages.manuscript)
+  expect game.play(:claim_page(1)) == :claimed(pages.manuscript[1])
+  expect game.offers() == [0, 2, 3].map(at => pages.manuscript[at])
+  expect game.turn == :seokchan
+}
+
+test "a printer with no page has to claim one that's on offer" {
+  var game = Game.shuffled(1)
+  expect game.play(each(Move.wait, Move.pick(:sky))) fails :has_no_page
+  expect game.play(:claim_page(each(-1, 3))) fails :not_on_offer
+}
+
+test "a printer with a page picks only what it needs and the case has" {
+  var game = game_with([[:king, :sky], [:king, :pine], [:gate]], [:pick(:king)])
+  expect game.play(:claim_page(0)) fails :has_page
+  expect game.play(:pick(:sky)) fails :not_needed(:sky)
+  expect game.play(:pick(:king)) fails :not_in_case(:king)
+}
+
+test "the last piece prints the page and pays its printer" {
+  var game = game_with([[:king, :sky], [:pine], [:gate]], [:pick(:king), :wait, :wait])
+  expect game.play(:pick(:sky)) == :printed(:sky, page_of([:king, :sky]))
+  expect game.ledger.account(:you) == ledger.Account { pages: 1, earned: 3 }
+}
+
+test "a printer can't pass twice running, even to avoid a jam" {
+  var game = game_with(
+    [[:king, :bell, :sky], [:king, :bell], [:gate, :gate]],
+    [:pick(:king), :wait, :wait, :pick(:sky)],
+  )
+  expect game.play(:wait) fails :must_pick
+  expect game.play(:pick(:bell)) is :jammed(:bell, _)
+  expect game.ledger.account(:seokchan) == ledger.Account { jams: 1, blocked_by: [2, 0, 0] }
+
+  // Daldam passed up a safe pick, which is nobody else's fault.
+  expect game.ledger.account(:daldam) == ledger.Account {}
+}
+
+test "waiting at an empty case doesn't use up the pass" {
+  var game = game_with(
+    [[:king, :sky, :sky], [:king], [:pine, :pine, :pine]],
+    [:pick(:king), :wait, :pick(:pine), :pick(:sky), :wait, :pick(:pine), :pick(:sky)],
+  )
+  expect game.has_pick() and game.play(:wait) == :waited
+  expect game.ledger.times_blocked(:you, :seokchan) == 2
+}
