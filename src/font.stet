@@ -2,11 +2,9 @@
 
 // `cast` is how many pieces of the character exist.
 pub table Character | hanja: Str | cast: Size {
-  sky               | "天"       | 4
-  river             | "江"       | 3
-  pine              | "松"       | 3
-  cloud             | "雲"       | 2
-  gate              | "門"       | 2
+  sky               | "天"       | 3
+  river             | "江"       | 2
+  pine              | "松"       | 2
   moon              | "月"       | 2
   bell              | "鐘"       | 1
   king              | "王"       | 1
@@ -22,5 +20,5 @@ pub fn every_piece() -> List<Character> {
   Character.all.flat_map(character => List.filled(character.cast, character))
 }
 
-expect every_piece().size == 18
+expect every_piece().size == 11
 expect Character.moon.count_in([:moon, :sky, :moon]) == 2

@@ -78,7 +78,7 @@ pub fn Game.refusal(self, move: Move) -> Refusal? {
 
 // Takes a turn, or fails with a Refusal.
 pub fn Game.play(edit self, move: Move) -> Outcome {
-  require not @is_over()
+  proved require not @is_over()
   claim fails == ((old self).refusal(move) is not none)
   claim if fails { self == old self }
 

@@ -14,21 +14,21 @@ test "a printer with no page has to claim one that's on offer" {
 }
 
 test "a printer with a page picks only what it needs and the case has" {
-  var game = game_with([[:king, :sky], [:king, :pine], [:gate]], [:pick(:king)])
+  var game = game_with([[:king, :sky], [:king, :pine], [:river]], [:pick(:king)])
   expect game.play(:claim_page(0)) fails :has_page
   expect game.play(:pick(:sky)) fails :not_needed(:sky)
   expect game.play(:pick(:king)) fails :not_in_case(:king)
 }
 
 test "the last piece prints the page and pays its printer" {
-  var game = game_with([[:king, :sky], [:pine], [:gate]], [:pick(:king), :wait, :wait])
+  var game = game_with([[:king, :sky], [:pine], [:river]], [:pick(:king), :wait, :wait])
   expect game.play(:pick(:sky)) == :printed(:sky, page_of([:king, :sky]))
   expect game.ledger.account(:you) == ledger.Account { pages: 1, earned: 3 }
 }
 
 test "a printer can't pass twice running, even to avoid a jam" {
   var game = game_with(
-    [[:king, :bell, :sky], [:king, :bell], [:gate, :gate]],
+    [[:king, :bell, :sky], [:king, :bell], [:river, :river]],
     [:pick(:king), :wait, :wait, :pick(:sky)],
   )
   expect game.play(:wait) fails :must_pick
@@ -41,7 +41,7 @@ test "a printer can't pass twice running, even to avoid a jam" {
 
 test "waiting at an empty case doesn't use up the pass" {
   var game = game_with(
-    [[:king, :sky, :sky], [:king], [:pine, :pine, :pine]],
+    [[:king, :sky, :sky], [:king], [:pine, :pine, :moon]],
     [:pick(:king), :wait, :pick(:pine), :pick(:sky), :wait, :pick(:pine), :pick(:sky)],
   )
   expect game.has_pick() and game.play(:wait) == :waited

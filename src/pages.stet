@@ -13,25 +13,25 @@ pub fn Page.pay(self) -> Int { @text.size + @text.count(character => character.c
 
 pub const manuscript: List<Page> = [
   Page { title: "Moon on Two Rivers", text: [:moon, :river, :river] },
-  Page { title: "The Evening Bell", text: [:sky, :cloud, :bell] },
-  Page { title: "A Path of Pines", text: [:pine, :pine, :gate] },
-  Page { title: "The King's Crossing", text: [:king, :river, :gate] },
-  Page { title: "Clouded Moon", text: [:cloud, :moon, :cloud, :sky] },
-  Page { title: "The Gateless Gate", text: [:gate, :sky, :pine, :gate] },
+  Page { title: "The Evening Bell", text: [:sky, :pine, :bell] },
+  Page { title: "A Path of Pines", text: [:pine, :sky, :pine] },
   Page { title: "Moon and Reflection", text: [:moon, :sky, :river, :moon] },
+  Page { title: "The Hermit's Hut", text: [:pine, :river, :pine, :moon] },
+  Page { title: "The King's Crossing", text: [:river, :king, :river, :sky] },
   Page { title: "The King's Bell", text: [:king, :bell, :sky, :pine] },
-  Page { title: "A Temple by Night", text: [:moon, :pine, :gate, :bell] },
-  Page { title: "Heaven's Mandate", text: [:sky, :sky, :cloud, :king] },
-  Page { title: "The Ferry Bell", text: [:river, :bell, :river, :cloud] },
-  Page { title: "The Hermit's Hut", text: [:pine, :cloud, :pine, :river] },
+  Page { title: "A Temple by Night", text: [:moon, :pine, :pine, :bell] },
+  Page { title: "Heaven's Mandate", text: [:sky, :sky, :moon, :king] },
+  Page { title: "The Ferry Bell", text: [:river, :bell, :river, :moon] },
   Page { title: "Five Peaks", text: [:sky, :moon, :pine, :river, :king] },
-  Page { title: "Rain on the Han", text: [:cloud, :cloud, :sky, :river, :river] },
-  Page { title: "Curfew", text: [:bell, :gate, :gate, :moon, :sky] },
+  Page { title: "Rain on the Han", text: [:sky, :sky, :river, :river, :pine] },
+  Page { title: "Curfew", text: [:bell, :moon, :moon, :sky, :sky] },
   Page { title: "The King in Exile", text: [:king, :river, :moon, :moon, :pine] },
-  Page { title: "A Royal Pilgrimage", text: [:king, :pine, :cloud, :gate, :bell] },
-  Page { title: "The Long Way Home", text: [:gate, :river, :pine, :cloud, :sky, :moon] },
-  Page { title: "The Lantern Feast", text: [:king, :gate, :bell, :moon, :river, :sky] },
-  Page { title: "Winter Retreat", text: [:sky, :cloud, :pine, :pine, :bell, :moon] },
+  Page { title: "A Royal Pilgrimage", text: [:king, :pine, :river, :pine, :bell] },
+  Page { title: "Harvest Night", text: [:moon, :pine, :sky, :pine, :moon] },
+  Page { title: "The Long Way Home", text: [:river, :pine, :sky, :river, :pine, :moon] },
+  Page { title: "The Lantern Feast", text: [:king, :bell, :moon, :river, :moon, :sky] },
+  Page { title: "Winter Retreat", text: [:sky, :pine, :sky, :pine, :bell, :river] },
+  Page { title: "The Royal Barge", text: [:king, :river, :river, :bell, :sky, :sky] },
 ]
 
 expect Page { title: "", text: [:sky, :sky, :moon] }.pay() == 3

@@ -7,7 +7,7 @@ test "a held piece is out of reach until its page is printed" {
   expect shop.held(:you, :king) == 1 and not shop.can_pick(:seokchan, :king)
 
   expect shop.pick(:you, :sky) == :printed(page_of([:king, :sky]))
-  expect shop.case.size == 18 and not shop.has_page(:you)
+  expect shop.case.size == 11 and not shop.has_page(:you)
   expect shop.can_pick(:seokchan, :king)
 }
 
@@ -15,7 +15,7 @@ test "a printer can pick only what their page still needs" {
   var shop = shop_with([[:sky, :sky, :moon]])
   expect not shop.can_pick(:you, :king) and not shop.can_pick(:daldam, :sky)
   for _ in 0..2 { _ = shop.pick(:you, :sky) }
-  expect shop.in_case(:sky) == 2 and not shop.can_pick(:you, :sky)
+  expect shop.in_case(:sky) == 1 and not shop.can_pick(:you, :sky)
 }
 
 test "two printers who each hold what the other needs are a jam, though the third could finish" {
@@ -27,7 +27,7 @@ test "two printers who each hold what the other needs are a jam, though the thir
     == :jammed(Jam { stuck: [:you, :seokchan], returned: [:sky, :bell] })
 
   expect shop.bench(:seokchan) == OpenPage { page: page_of([:king, :bell, :sky]) }
-  expect shop.held(:you, :king) == 1 and shop.held(:daldam, :pine) == 1 and shop.case.size == 16
+  expect shop.held(:you, :king) == 1 and shop.held(:daldam, :pine) == 1 and shop.case.size == 9
 }
 
 test "a ring of three is a jam" {

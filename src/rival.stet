@@ -1,0 +1,63 @@
+// The computer printers, who hoard as much as they can without jamming the shop.
+import ./blocking
+import ./font { Character }
+import ./game { Game, Move, Outcome }
+import ./pages { Page }
+import ./shop { Printer, Shop }
+
+// Plays for the printer whose turn it is.
+pub fn take_turn(edit game: Game) -> Outcome {
+  proved require not game.is_over()
+
+  // A rival never causes a jam when it has a safe pick, or when it could have waited.
+  claim succeeds
+  claim if succeeds and result is :jammed(_, _) {
+    not blocking.has_safe_pick(old game.shop, old game.turn) and (old game).must_pick()
+  }
+
+  game.play(choose_move(game))
+}
+
+pub fn choose_move(game: Game) -> Move {
+  claim game.refusal(result) is none
+  claim if blocking.has_safe_pick(game.shop, game.turn) {
+    result is :pick(character) and game.shop.is_safe_pick(game.turn, character)
+  } else {
+    (result is :pick(_)) == game.must_pick()
+  }
+
+  shop = game.shop
+  printer = game.turn
+  if not shop.has_page(printer) {
+    best = game.offers().find_max_by(page => appeal(shop, page))
+    return :claim_page(best else panic("the manuscript outlasts the book"))
+  }
+
+  if tightest_safe_pick(shop, printer) is some(character) { return :pick(character) }
+  if not game.must_pick() { return :wait }
+
+  forced = Character.all.first_where(character => shop.can_pick(printer, character))
+  :pick(forced else panic("a printer who must pick has a pick"))
+}
+
+// Coins per turn: one turn to claim the page, one for each piece, and a guess of two for each
+// character that the case is short of.
+fn appeal(shop: Shop, page: Page) -> F64 {
+  shortages = Character.all.count(c => c.count_in(page.text) > shop.in_case(c))
+  F64(page.pay()) / F64(1 + page.text.size + 2 * shortages)
+}
+
+// The safe pick that leaves the others the fewest safe picks, and of those the scarcest.
+fn tightest_safe_pick(shop: Shop, printer: Printer) -> Character? {
+  claim (result is not none) == blocking.has_safe_pick(shop, printer)
+  claim if result is some(character) { shop.is_safe_pick(printer, character) }
+
+  blocking.safe_picks(shop, printer).min_by(character => {
+    after = shop.with_piece_set(printer, character)
+    (room_for_others(after, printer), after.in_case(character))
+  })
+}
+
+fn room_for_others(shop: Shop, printer: Printer) -> Int {
+  Printer.all.filter(other => other != printer).sum(other => blocking.safe_picks(shop, other).size)
+}
