@@ -1,0 +1,87 @@
+// The tables that the player reads: the shop, the pages on offer and the ledger.
+import unicode
+import ./font { Character }
+import ./game { Game, book_pages }
+import ./ledger { Ledger }
+import ./shop { Printer, Shop }
+
+pub table name(printer: Printer) -> Str {
+  :you      => "You"
+  :seokchan => "Seokchan"
+  :daldam   => "Daldam"
+}
+
+// The pieces' labels, from the commonest character to the rarest.
+pub fn labels(pieces: [Character]) -> Text {
+  if pieces.is_empty() { return "-" }
+  pieces.sorted_by(piece => Int(piece)).map(piece => piece.name).join(" ")
+}
+
+// A label for each piece that's needed, in brackets if the case can't supply it.
+fn needs(shop: Shop, needed: fn(Character) -> Int) -> Text {
+  var words = List<Text>()
+  for character in Character.all {
+    for nth in 1..=needed(character) {
+      words.push(
+        if nth <= shop.in_case(character) { "{character.name}" } else { "({character.name})" }
+      )
+    }
+  }
+
+  words.join(" ")
+}
+
+fn bench_row(shop: Shop, printer: Printer) -> List<Text> {
+  open = shop.bench(printer) else return [name(printer), "-"]
+  lacking = needs(shop, character => shop.lacks(printer, character))
+  [name(printer), open.page.title, "{open.page.pay()}", labels(open.pieces), lacking]
+}
+
+// The pages on offer are listed only when the player has to choose one.
+pub fn board(game: Game) -> Text {
+  var rows: List<List<Text>> = [["", "Page", "Pays", "Holds", "Needs"]]
+  for printer in Printer.all { rows.push(bench_row(game.shop, printer)) }
+  if not game.shop.has_page(:you) {
+    rows.push(["On offer:"])
+    for at, page in game.offers() {
+      needed = needs(game.shop, character => character.count_in(page.text))
+      rows.push(["  {at + 1}", page.title, "{page.pay()}", "", needed])
+    }
+  }
+
+  purses = Printer.all.map(printer => "{name(printer)} {game.ledger.account(printer).coins()}")
+  [
+    "== {game.ledger.pages_printed()} of {book_pages} pages printed. Coins: {purses.join(", ")} ==",
+    unicode.format_table(rows, [:left, :left, :right]).trim_end(),
+    "In the case: {labels(game.shop.case)}",
+  ].join("\n")
+}
+
+pub fn ledger_table(ledger: Ledger) -> Text {
+  var rows: List<List<Text>> = [["Ledger", "Pages", "Earned", "Jams", "Coins", "Blocked"]]
+  for printer in Printer.all {
+    account = ledger.account(printer)
+    rows.push([
+      name(printer),
+      "{account.pages}",
+      "{account.earned}",
+      "{account.jams}",
+      "{account.coins()}",
+      victims(ledger, printer),
+    ])
+  }
+
+  unicode.format_table(rows, [:left, :right, :right, :right, :right]).trim_end()
+}
+
+fn victims(ledger: Ledger, holder: Printer) -> Text {
+  var entries = List<Text>()
+  for printer in Printer.all {
+    turns = ledger.times_blocked(holder, printer)
+    if turns > 0 {
+      entries.push("{name(printer)} for {turns.with_noun("turn", "turns")}")
+    }
+  }
+
+  if entries.is_empty() { "nobody" } else { entries.join(", ") }
+}

@@ -1,0 +1,37 @@
+import ./fixtures { game_with }
+
+test "the board brackets the pieces that the case can't supply" {
+  game =
+    game_with([[:moon, :sky, :moon], [:moon, :king], [:pine]], [:wait, :pick(:moon), :pick(:pine)])
+  expect board(game) == """
+    == 1 of 12 pages printed. Coins: You 0, Seokchan 0, Daldam 1 ==
+              Page    Pays  Holds  Needs
+    You       A Test     3  -      sky moon (moon)
+    Seokchan  A Test     3  moon   king
+    Daldam    -
+    In the case: sky sky sky river river pine pine moon bell king
+    """
+}
+
+test "a player with no page sees the offers" {
+  game = game_with([[:sky], [:bell, :king], [:pine]], [:pick(:sky), :pick(:bell), :wait])
+  expect board(game).contains("""
+    On offer:
+      1        Moon on Two Rivers     3         river river moon
+      2        The Evening Bell       4         sky pine (bell)
+      3        A Path of Pines        3         sky pine pine
+    """)
+}
+
+test "the ledger shows pages, fines and who blocked whom" {
+  game = game_with(
+    [[:king, :bell, :sky], [:king, :bell], [:pine]],
+    [:pick(:king), :wait, :pick(:pine), :pick(:sky), :pick(:bell)],
+  )
+  expect ledger_table(game.ledger) == """
+    Ledger    Pages  Earned  Jams  Coins  Blocked
+    You           0       0     0      0  Seokchan for 2 turns
+    Seokchan      0       0     1     -3  nobody
+    Daldam        1       1     0      1  nobody
+    """
+}
