@@ -1,0 +1,88 @@
+// Tells each turn, and the end of the game, in sentences.
+import ./blocking
+import ./font { Character }
+import ./game { Outcome }
+import ./ledger { Ledger, fine }
+import ./shop { Printer, Shop }
+import ./view { labels, name }
+
+// "You pick" or "Daldam picks".
+fn does(printer: Printer, verb: Str) -> Text {
+  if printer == :you { "You {verb}" } else { "{name(printer)} {verb}s" }
+}
+
+fn coins(amount: Int) -> Text { amount.with_noun("coin", "coins") }
+
+// `before` is the shop as the turn began.
+pub fn turn(before: Shop, printer: Printer, outcome: Outcome) -> Text {
+  match outcome {
+    :claimed(page) => "{does(printer, "claim")} \"{page.title}\": {labels(page.text)}."
+    :waited => waiting(before, printer)
+    :set(character) => "{picking(before, printer, character)}."
+    :printed(character, page) => {
+      impression = page.text.map(piece => piece.hanja).join("")
+      "{picking(before, printer, character)}. \"{page.title}\" is printed, for {coins(page.pay())}: {impression}"
+    }
+    :jammed(character, jam) => {
+      after = before.with_piece_set(printer, character)
+      var text =
+        "{picking(before, printer, character)}. JAM! No order of finishing the pages works.\n"
+      for stuck in jam.stuck { text.add(stuck_lines(after, stuck, jam.stuck)) }
+      text
+        + "  {does(printer, "pay")} a fine of {coins(fine)}. Back to the case: {labels(jam.returned)}."
+    }
+  }
+}
+
+fn picking(before: Shop, printer: Printer, character: Character) -> Text {
+  article = if character.cast == 1 {
+    "the only"
+  } else if before.in_case(character) == 1 {
+    "the last"
+  } else {
+    "a"
+  }
+
+  "{does(printer, "pick")} {article} {character.name}"
+}
+
+fn names(characters: [Character]) -> Text {
+  characters.map(character => character.name).join(" and ")
+}
+
+fn waiting(shop: Shop, printer: Printer) -> Text {
+  blockers = blocking.blockers(shop, printer)
+  if blockers.is_empty() {
+    return "{does(printer, "wait")}, though there was a safe pick."
+  }
+
+  var text = "{does(printer, "wait")}, blocked."
+  for holder in blockers {
+    text.add(" {does(holder, "hold")} {names(blocking.withheld(shop, holder, printer))}.")
+  }
+
+  text
+}
+
+// A line for each of the other stuck printers who has type that this one is short of.
+fn stuck_lines(shop: Shop, printer: Printer, stuck: [Printer]) -> Text {
+  var text = ""
+  for holder in stuck {
+    withheld = blocking.withheld(shop, holder, printer)
+    if holder == printer or withheld.is_empty() { continue }
+    whom = if holder == :you { "you" } else { name(holder) }
+    text.add("  {does(printer, "need")} {names(withheld)} from {whom}.\n")
+  }
+
+  text
+}
+
+pub fn ending(ledger: Ledger) -> Text {
+  winners = ledger.leaders()
+  purse = coins(ledger.account(winners[0]).coins())
+  if winners is [winner] {
+    return "The book is finished. {does(winner, "win")} with {purse}."
+  }
+
+  "The book is finished. {winners.map(name).join(" and ")} tie with {purse} each."
+}
