@@ -47,3 +47,19 @@ test "waiting at an empty case doesn't use up the pass" {
   expect game.has_pick() and game.play(:wait) == :waited
   expect game.ledger.times_blocked(:you, :seokchan) == 2
 }
+
+test "in any game there's a legal move, and somebody to blame for a blocked turn" (seed: Int) {
+  var moves: List<Move> = [:wait, :claim_page(0), :claim_page(1), :claim_page(2)]
+  for character in Character.all { moves.push(:pick(character)) }
+
+  var game = Game.shuffled(seed), rng = random.stream(seed, 1)
+  for _ in 0..300 {
+    if game.is_over() { break }
+    is_blocked = game.shop.has_page(game.turn) and not blocking.has_safe_pick(game.shop, game.turn)
+    expect blocking.blockers(game.shop, game.turn).is_empty() != is_blocked
+
+    legal = moves.filter(move => game.refusal(move) is none)
+    expect not legal.is_empty()
+    _ = game.play(legal[rng.below(legal.size)])
+  }
+}

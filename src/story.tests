@@ -43,3 +43,8 @@ test "the ending names the winner, or those who tie" {
   books.record_page(:you, page_of([:sky]))
   expect ending(books) == "The book is finished. You and Daldam tie with 1 coin each."
 }
+
+test "a wait to avoid a jam is told apart from a wait at an empty case" {
+  expect told([[:king, :bell], [:bell, :king], [:sky]], [:pick(:king), :wait])
+    .ends_with("Seokchan waits rather than jam. You hold king.")
+}
