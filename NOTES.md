@@ -18,3 +18,17 @@
 6. The shop is never left stuck: while a page is open, somebody has a safe pick.
 7. The ledger credits each page to its printer, and blames only a printer who held type that the
    blocked one was short of.
+
+## Other rules
+- The player goes first, then Seokchan, then Daldam.
+- A printer has one page at a time, and can't give it up, even after a jam. One with no page has to
+  spend their turn claiming one of the three on offer.
+- A page pays a coin for each piece, and one more for each king or bell.
+- A fine can leave a printer in debt.
+- A player for whom the case has nothing waits without being asked. Such a wait isn't a pass, so
+  they may still wait on their next turn.
+- A turn that begins with no safe pick counts as blocked, whether it ends in a wait or a jam. If two
+  printers were in the way, it counts against both.
+- Pages that are open when the book is finished pay nothing. Printers with equal coins tie.
+- A mistyped or refused command doesn't cost the turn, and a blank line shows the shop again.
+- Quitting, or the end of input, prints the ledger and names no winner. Nothing is saved.
