@@ -35,6 +35,7 @@ pub proof fn somebody_can_go_on(shop: Shop) {
   require any printer: Printer { shop.has_page(printer) }
   claim has_safe_pick(shop, :you) or has_safe_pick(shop, :seokchan) or has_safe_pick(shop, :daldam)
 
+  // The working order is one of these six.
   first_can_go_on(shop, :you, :seokchan, :daldam)
   first_can_go_on(shop, :you, :daldam, :seokchan)
   first_can_go_on(shop, :seokchan, :you, :daldam)
@@ -52,10 +53,8 @@ proof fn first_can_go_on(shop: Shop, a: Printer, b: Printer, c: Printer) {
   }
 
   first = if shop.has_page(a) { a } else if shop.has_page(b) { b } else { c }
-  prove shop.needs_type(first)
   if shop.order_works(a, b, c)
       and Character.all.first_where(each => shop.lacks(first, each) > 0) is some(needed) {
-    prove shop.can_pick(first, needed)
     prove shop.with_piece_set(first, needed).order_works(a, b, c)
   }
 }

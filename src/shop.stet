@@ -223,8 +223,6 @@ proof fn last_can_finish(shop: Shop, first: Printer, second: Printer, last: Prin
   }
 
   prove every c: Character { shop.lacks(last, c) + shop.held(last, c) <= c.cast }
-
-  all_type_is_somewhere(shop, first, second, last)
 }
 
 proof fn all_type_is_somewhere(shop: Shop, first: Printer, second: Printer, third: Printer) {
@@ -239,6 +237,7 @@ proof fn an_empty_page_jams_nobody(before: Shop, after: Shop, printer: Printer) 
   require only_emptied(before, after, printer)
   claim if before.some_order_works() { after.some_order_works() }
 
+  // Either of the other two may have been ahead.
   can_go_last(before, after, printer.next(), printer.next().next(), printer)
   can_go_last(before, after, printer.next().next(), printer.next(), printer)
 }
