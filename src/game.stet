@@ -100,6 +100,9 @@ pub fn Game.play(edit self, move: Move) -> Outcome {
     }
   }
 
+  // The page that's paid for is the one that the printer had claimed.
+  claim if succeeds and result is :printed(_, page) { page == (old @shop).bench(old @turn)?.page }
+
   // A printer gives back all of their type if they print or jam, and otherwise none of it.
   claim if succeeds {
     every c: Character {
