@@ -43,6 +43,7 @@ pub type Game {
 pub fn Game.new(take unclaimed: List<Page>) -> Game {
   // Two pages may be left unfinished when the last one is printed.
   require unclaimed.size >= book_pages + 2
+  claim result.has_passed == [false; 3]
 
   Game { shop: Shop.new(), ledger: Ledger.new(), unclaimed }
 }
@@ -59,12 +60,25 @@ pub fn Game.is_over(self) -> Bool { @ledger.pages_printed() >= book_pages }
 
 // Whether the case has any piece, safe or not, for the printer whose turn it is.
 pub fn Game.has_pick(self) -> Bool {
+  claim result == any c: Character { @shop.lacks(@turn, c) > 0 and @shop.in_case(c) > 0 }
+
   Character.all.any(character => @shop.can_pick(@turn, character))
 }
 
-pub fn Game.must_pick(self) -> Bool { @has_passed[Int(@turn)] and @has_pick() }
+pub fn Game.must_pick(self) -> Bool {
+  claim result == (@has_passed[Int(@turn)] and any c: Character { @shop.can_pick(@turn, c) })
+
+  @has_passed[Int(@turn)] and @has_pick()
+}
 
 pub fn Game.refusal(self, move: Move) -> Refusal? {
+  // These moves are allowed, and no others. A pick is allowed even if it would jam the shop.
+  claim (result is none) == match move {
+    :claim_page(at) => not @shop.has_page(@turn) and 0 <= at < @offers().size
+    :pick(c) => @shop.lacks(@turn, c) > 0 and @shop.in_case(c) > 0
+    :wait => @shop.has_page(@turn) and not @must_pick()
+  }
+
   has_page = @shop.has_page(@turn)
   match move {
     :claim_page(_) if has_page => :has_page
@@ -81,6 +95,11 @@ pub fn Game.play(edit self, move: Move) -> Outcome {
   proved require not @is_over()
   claim fails == ((old self).refusal(move) is not none)
   claim if fails { self == old self }
+
+  // Waiting with a piece to pick uses up the printer's pass, and any other turn gives it back.
+  claim if succeeds {
+    @has_passed[Int(old @turn)] == (move is :wait and (old self).has_pick())
+  }
 
   // The only move that jams the shop is an unsafe pick.
   claim if succeeds {
@@ -123,11 +142,12 @@ pub fn Game.play(edit self, move: Move) -> Outcome {
     }
   }
 
-  // Nobody loses a coin, a page or a piece on another printer's turn.
+  // Nobody loses a coin, a page, a piece or a pass on another printer's turn.
   claim every other: Printer {
     if other != old @turn {
       @ledger.account(other) == (old @ledger).account(other)
         and @shop.bench(other) == (old @shop).bench(other)
+        and @has_passed[Int(other)] == (old @has_passed)[Int(other)]
     }
   }
 
@@ -156,4 +176,18 @@ pub fn Game.play(edit self, move: Move) -> Outcome {
       }
     }
   }
+}
+
+// The rule about waiting as a printer meets it, whatever record the game keeps of passes: after any
+// round of three moves, they're refused a wait only for waiting twice running with a piece to pick.
+pub fn only_a_second_wait_is_refused(take game: Game, round: [Move; 3]) -> Bool {
+  claim succeeds and result
+
+  passed = round[0] is :wait and game.has_pick()
+  for move in round {
+    if game.is_over() or game.refusal(move) is not none { return true }
+    _ = game.play(move)
+  }
+
+  (game.refusal(:wait) == :must_pick) == (passed and game.has_pick())
 }

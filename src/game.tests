@@ -39,6 +39,20 @@ test "a printer can't pass twice running, even to avoid a jam" {
   expect game.ledger.account(:daldam) == ledger.Account {}
 }
 
+test "a pick gives a printer their pass back, even if it jams the shop" {
+  var game = game_with(
+    [[:king, :bell, :sky], [:king, :bell, :pine, :pine], [:river, :river, :moon]],
+    [:wait, :pick(:bell), :pick(:river)],
+  )
+  expect game.play(:wait) fails :must_pick
+
+  for move in [Move.pick(each(Character.sky, Character.king)), :pick(:pine), :pick(:river)] {
+    _ = game.play(move)
+  }
+
+  expect game.has_pick() and game.play(:wait) == :waited
+}
+
 test "waiting at an empty case doesn't use up the pass" {
   var game = game_with(
     [[:king, :sky, :sky], [:king], [:pine, :pine, :moon]],
