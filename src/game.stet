@@ -4,10 +4,14 @@ import ./blocking
 import ./font { Character }
 import ./ledger { Ledger }
 import ./pages { Page }
-import ./shop { Jam, Printer, Shop }
+import ./shop { Jam, OpenPage, Printer, Shop }
 
 pub const book_pages = 12
 const pages_on_offer = 3
+
+// The last page to be claimed still comes from a full offer, with two others open and the book one
+// page short.
+const pages_needed = book_pages - 1 + 2 + pages_on_offer
 
 // `claim_page` holds a position among the offers, counted from 0.
 pub type Move = claim_page(Int) | pick(Character) | wait
@@ -39,10 +43,21 @@ pub type Game {
   claim @shop.some_order_works()
   claim every printer: Printer { @shop.has_page(printer) == @shop.needs_type(printer) }
 
+  // The manuscript outlasts the book.
+  claim @unclaimed.size
+      + pages_claimed(@shop, @ledger, :you)
+      + pages_claimed(@shop, @ledger, :seokchan)
+      + pages_claimed(@shop, @ledger, :daldam)
+    >= pages_needed
+
+spec fn pages_claimed(shop: Shop, ledger: Ledger, printer: Printer) -> Int {
+  ledger.account(printer).pages + (if shop.has_page(printer) { 1 } else { 0 })
+}
+
 // Starts a game whose pages go on offer in this order.
 pub fn Game.new(take unclaimed: List<Page>) -> Game {
-  // Two pages may be left unfinished when the last one is printed.
-  require unclaimed.size >= book_pages + 2
+  require unclaimed.size >= pages_needed
+  claim result.turn == :you and result.unclaimed == old unclaimed
   claim result.has_passed == [false; 3]
 
   Game { shop: Shop.new(), ledger: Ledger.new(), unclaimed }
@@ -54,7 +69,12 @@ pub fn Game.shuffled(seed: Int) -> Game {
   Game.new(unclaimed)
 }
 
-pub fn Game.offers(self) -> [Page] { @unclaimed.first_items(pages_on_offer) }
+pub fn Game.offers(self) -> [Page] {
+  // A printer who needs a page always has the next three to choose from.
+  claim if not @is_over() and not @shop.has_page(@turn) { result == @unclaimed[..3] }
+
+  @unclaimed.first_items(pages_on_offer)
+}
 
 pub fn Game.is_over(self) -> Bool { @ledger.pages_printed() >= book_pages }
 
@@ -95,6 +115,23 @@ pub fn Game.play(edit self, move: Move) -> Outcome {
   proved require not @is_over()
   claim fails == ((old self).refusal(move) is not none)
   claim if fails { self == old self }
+
+  // The player is followed by Seokchan, then Daldam, then the player again.
+  claim if succeeds {
+    (old @turn, @turn) is (:you, :seokchan) | (:seokchan, :daldam) | (:daldam, :you)
+  }
+
+  // The chosen offer goes to the printer's bench, and is the only page that leaves the manuscript.
+  claim if succeeds {
+    if move is :claim_page(at) {
+      chosen = (old self).offers()[at]
+      result == :claimed(chosen)
+        and @shop.bench(old @turn) == OpenPage { page: chosen }
+        and @unclaimed == (old @unclaimed)[..at] + (old @unclaimed)[at + 1..]
+    } else {
+      @unclaimed == old @unclaimed
+    }
+  }
 
   // Waiting with a piece to pick uses up the printer's pass, and any other turn gives it back.
   claim if succeeds {

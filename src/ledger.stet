@@ -44,7 +44,11 @@ pub fn Ledger.times_blocked(self, holder: Printer, printer: Printer) -> Int {
   @account(printer).blocked_by[Int(holder)]
 }
 
-pub fn Ledger.pages_printed(self) -> Int { @accounts.sum(account => account.pages) }
+pub fn Ledger.pages_printed(self) -> Int {
+  claim result == @account(:you).pages + @account(:seokchan).pages + @account(:daldam).pages
+
+  @accounts.sum(account => account.pages)
+}
 
 // The printers with the most coins.
 pub fn Ledger.leaders(self) -> List<Printer> {

@@ -19,6 +19,7 @@ pub fn take_turn(edit game: Game) -> Outcome {
 }
 
 pub fn choose_move(game: Game) -> Move {
+  proved require not game.is_over()
   claim game.refusal(result) is none
   claim if blocking.has_safe_pick(game.shop, game.turn) {
     result is :pick(character) and game.shop.is_safe_pick(game.turn, character)
