@@ -144,6 +144,21 @@ pub fn Game.play(edit self, move: Move) -> Outcome {
       == (move is :pick(character) and not (old @shop).is_safe_pick(old @turn, character))
   }
 
+  // A wait moves nothing. A pick sets just that piece, and prints the page if it was the last.
+  claim if succeeds and move is :wait { result is :waited and @shop == old @shop }
+  claim if succeeds and move is :pick(picked) {
+    with_piece = (old @shop).with_piece_set(old @turn, picked)
+    match result {
+      :set(c) => c == picked and @shop == with_piece and with_piece.needs_type(old @turn)
+      :printed(c, _) =>
+        c == picked and not with_piece.needs_type(old @turn) and not @shop.has_page(old @turn)
+      :jammed(c, jam) => c == picked
+        and @shop.bench(old @turn)?.page == (old @shop).bench(old @turn)?.page
+        and jam.returned == with_piece.bench(old @turn)?.pieces
+      :claimed(_) | :waited => false
+    }
+  }
+
   // A printer is paid for printing and fined for jamming, and nothing else changes their purse.
   claim if succeeds {
     before = (old @ledger).account(old @turn)

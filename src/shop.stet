@@ -163,6 +163,11 @@ pub fn Shop.pick(edit self, printer: Printer, character: Character) -> PickResul
   claim (result is :jammed(_))
     == not (old self).with_piece_set(printer, character).some_order_works()
 
+  // The jam lists just the pieces that the culprit gave back.
+  claim if result is :jammed(jam) {
+    jam.returned == (old self).with_piece_set(printer, character).bench(printer)?.pieces
+  }
+
   // Returning the culprit's type is always enough to clear a jam.
   claim if (old self).some_order_works() { @some_order_works() }
 
