@@ -7,6 +7,12 @@ pub fn safe_picks(shop: Shop, printer: Printer) -> List<Character> {
 }
 
 pub fn has_safe_pick(shop: Shop, printer: Printer) -> Bool {
+  claim result == any c: Character {
+    shop.lacks(printer, c) > 0
+      and shop.in_case(c) > 0
+      and shop.with_piece_set(printer, c).some_order_works()
+  }
+
   Character.all.any(character => shop.is_safe_pick(printer, character))
 }
 

@@ -43,15 +43,17 @@ pub type Game {
   claim @shop.some_order_works()
   claim every printer: Printer { @shop.has_page(printer) == @shop.needs_type(printer) }
 
-  // The manuscript outlasts the book.
-  claim @unclaimed.size
-      + pages_claimed(@shop, @ledger, :you)
-      + pages_claimed(@shop, @ledger, :seokchan)
-      + pages_claimed(@shop, @ledger, :daldam)
-    >= pages_needed
+  // No page is printed once the book is finished.
+  claim every printer: Printer { @ledger.account(printer).pages >= 0 }
+  claim pages_credited(@ledger) <= book_pages
 
-spec fn pages_claimed(shop: Shop, ledger: Ledger, printer: Printer) -> Int {
-  ledger.account(printer).pages + (if shop.has_page(printer) { 1 } else { 0 })
+  // The manuscript outlasts the book.
+  claim @unclaimed.size + pages_open(@shop) + pages_credited(@ledger) >= pages_needed
+
+spec fn pages_open(shop: Shop) -> Int { Printer.all.count(printer => shop.has_page(printer)) }
+
+spec fn pages_credited(ledger: Ledger) -> Int {
+  ledger.account(:you).pages + ledger.account(:seokchan).pages + ledger.account(:daldam).pages
 }
 
 // Starts a game whose pages go on offer in this order.
@@ -76,7 +78,12 @@ pub fn Game.offers(self) -> [Page] {
   @unclaimed.first_items(pages_on_offer)
 }
 
-pub fn Game.is_over(self) -> Bool { @ledger.pages_printed() >= book_pages }
+pub fn Game.is_over(self) -> Bool {
+  claim never panics
+  claim result == (pages_credited(@ledger) == 12)
+
+  @ledger.pages_printed() >= book_pages
+}
 
 // Whether the case has any piece, safe or not, for the printer whose turn it is.
 pub fn Game.has_pick(self) -> Bool {

@@ -3,8 +3,9 @@
 // Reads the player's commands a line at a time, and plays the two rivals in between.
 import cli
 import io
+import ./blocking
 import ./command
-import ./game { Game }
+import ./game { Game, Refusal }
 import ./rival
 import ./story
 import ./view
@@ -16,11 +17,24 @@ data Options {
 
 Options is cli.Cli
 
+// However a rival's move reaches the game, it's a safe pick whenever there is one.
+claim before Game.play(game, move) {
+  if game.turn != :you and blocking.has_safe_pick(game.shop, game.turn) {
+    move is :pick(character) and game.shop.is_safe_pick(game.turn, character)
+  }
+}
+
 fn print_board(game: Game) { Console.print("\n{view.board(game)}") }
 
 // Asks until the player has made a move. Returns false if they leave instead.
 fn players_turn(edit game: Game, edit input: io.Reader) -> Bool {
-  proved require not game.is_over()
+  proved require not game.is_over() and game.turn == :you
+
+  // Nothing but a move costs the turn, and a refusal never ends the program.
+  claim never fails Refusal
+  claim if succeeds {
+    if result { game.turn == :seokchan } else { game == old game }
+  }
 
   before = game.shop
   if before.has_page(:you) and not game.has_pick() {
@@ -52,7 +66,7 @@ fn players_turn(edit game: Game, edit input: io.Reader) -> Bool {
 }
 
 fn rivals_turn(edit game: Game) {
-  proved require not game.is_over()
+  proved require not game.is_over() and game.turn != :you
 
   before = game
   Console.print(story.turn(before.shop, before.turn, rival.take_turn(edit game)))

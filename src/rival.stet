@@ -15,11 +15,22 @@ pub fn take_turn(edit game: Game) -> Outcome {
     not blocking.has_safe_pick(old game.shop, old game.turn) and (old game).must_pick()
   }
 
+  // It takes a safe pick whenever it has one.
+  claim if succeeds and blocking.has_safe_pick(old game.shop, old game.turn) {
+    result is :set(character) | :printed(character, _)
+      and (old game.shop).is_safe_pick(old game.turn, character)
+  }
+
+  // It plays one turn, and only its own.
+  claim game.turn == (old game.turn).next()
+  claim Game.play.calls.size == 1
+
   game.play(choose_move(game))
 }
 
 pub fn choose_move(game: Game) -> Move {
   proved require not game.is_over()
+  claim never panics
   claim game.refusal(result) is none
   claim if blocking.has_safe_pick(game.shop, game.turn) {
     result is :pick(character) and game.shop.is_safe_pick(game.turn, character)
