@@ -61,6 +61,9 @@ pub fn Game.new(take unclaimed: List<Page>) -> Game {
   require unclaimed.size >= pages_needed
   claim result.turn == :you and result.unclaimed == old unclaimed
   claim result.has_passed == [false; 3]
+  claim every printer: Printer {
+    not result.shop.has_page(printer) and result.ledger.account(printer) == ledger.Account {}
+  }
 
   Game { shop: Shop.new(), ledger: Ledger.new(), unclaimed }
 }
@@ -170,12 +173,9 @@ pub fn Game.play(edit self, move: Move) -> Outcome {
   claim if succeeds {
     before = (old @ledger).account(old @turn)
     after = @ledger.account(old @turn)
-    match result {
-      :printed(_, page) =>
-        after.coins() == before.coins() + page.pay() and after.pages == before.pages + 1
-      :jammed(_, _) => after.coins() == before.coins() - ledger.fine and after.pages == before.pages
-      else => after.coins() == before.coins() and after.pages == before.pages
-    }
+    after.pages == before.pages + (if result is :printed(_, _) { 1 } else { 0 })
+      and after.earned == before.earned + (if result is :printed(_, page) { page.pay() } else { 0 })
+      and after.jams == before.jams + (if result is :jammed(_, _) { 1 } else { 0 })
   }
 
   // The page that's paid for is the one that the printer had claimed.

@@ -9,7 +9,14 @@ pub data Account { pages: Int = 0, earned: Int = 0, jams: Int = 0, blocked_by: [
 
 pub type Ledger { accounts: [Account; 3] }
 
-pub fn Account.coins(self) -> Int { @earned - @jams * fine }
+// What a printer has earned, less 3 coins for each jam.
+pub spec fn purse(account: Account) -> Int { account.earned - 3 * account.jams }
+
+pub fn Account.coins(self) -> Int {
+  claim result == purse(self)
+
+  @earned - @jams * fine
+}
 
 pub fn Ledger.new() -> Ledger { Ledger { accounts: [Account {}; 3] } }
 
@@ -52,5 +59,11 @@ pub fn Ledger.pages_printed(self) -> Int {
 
 // The printers with the most coins.
 pub fn Ledger.leaders(self) -> List<Printer> {
+  claim not result.is_empty()
+  claim every printer: Printer {
+    result.has(printer)
+      == every other: Printer { purse(@account(other)) <= purse(@account(printer)) }
+  }
+
   Printer.all.filter(printer => @accounts.all(other => other.coins() <= @account(printer).coins()))
 }

@@ -9,7 +9,14 @@ fn is_printable(text: [Character]) -> Bool {
 }
 
 // A page pays a coin for each piece, and one more for each piece that's the only one of its kind.
-pub fn Page.pay(self) -> Int { @text.size + @text.count(character => character.cast == 1) }
+pub fn Page.pay(self) -> Int {
+  claim result == @text.size + Character.king.count_in(@text) + Character.bell.count_in(@text)
+
+  // Printing never costs a printer anything.
+  claim result > 0
+
+  @text.size + @text.count(character => character.cast == 1)
+}
 
 pub const manuscript: List<Page> = [
   Page { title: "Moon on Two Rivers", text: [:moon, :river, :river] },
