@@ -1,6 +1,6 @@
 // Who can go on, and who is in whose way.
 import ./font { Character }
-import ./shop { Printer, Shop }
+import ./shop { Printer, Shop, last_can_finish }
 
 pub fn safe_picks(shop: Shop, printer: Printer) -> List<Character> {
   Character.all.filter(character => shop.is_safe_pick(printer, character))
@@ -48,6 +48,40 @@ pub proof fn somebody_can_go_on(shop: Shop) {
   first_can_go_on(shop, :seokchan, :daldam, :you)
   first_can_go_on(shop, :daldam, :you, :seokchan)
   first_can_go_on(shop, :daldam, :seokchan, :you)
+}
+
+// A printer whose page the case could finish can go first, so one with no safe pick is short of a
+// character, and the rest of that character is in the other pages.
+pub proof fn somebody_is_to_blame(shop: Shop, printer: Printer) {
+  require shop.some_order_works() and shop.needs_type(printer)
+  claim has_safe_pick(shop, printer)
+    or blockers(shop, printer).has(printer.next())
+    or blockers(shop, printer).has(printer.next().next())
+
+  a = printer.next()
+  b = a.next()
+  last_can_finish(shop, a, b, printer)
+  if (every c: Character { shop.lacks(printer, c) <= shop.in_case(c) })
+      and Character.all.first_where(each => shop.lacks(printer, each) > 0) is some(needed) {
+    can_go_first(shop, printer, a, b)
+    can_go_first(shop, printer, b, a)
+    prove shop.order_works(printer, a, b) or shop.order_works(printer, b, a)
+    prove if shop.order_works(printer, a, b) {
+      shop.with_piece_set(printer, needed).order_works(printer, a, b)
+    }
+
+    prove if shop.order_works(printer, b, a) {
+      shop.with_piece_set(printer, needed).order_works(printer, b, a)
+    }
+  }
+}
+
+proof fn can_go_first(shop: Shop, first: Printer, a: Printer, b: Printer) {
+  require a != b and a != first and b != first
+  require every c: Character { shop.lacks(first, c) <= shop.in_case(c) }
+  claim if shop.order_works(a, first, b) or shop.order_works(a, b, first) {
+    shop.order_works(first, a, b)
+  }
 }
 
 proof fn first_can_go_on(shop: Shop, a: Printer, b: Printer, c: Printer) {

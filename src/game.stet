@@ -237,6 +237,22 @@ pub fn Game.play(edit self, move: Move) -> Outcome {
   }
 }
 
+// The shop is never left stuck, and no blocked turn goes unblamed.
+pub proof fn no_game_is_stuck(game: Game) {
+  claim if any printer: Printer { game.shop.has_page(printer) } {
+    blocking.has_safe_pick(game.shop, :you)
+      or blocking.has_safe_pick(game.shop, :seokchan)
+      or blocking.has_safe_pick(game.shop, :daldam)
+  }
+
+  claim if game.shop.has_page(game.turn) and not blocking.has_safe_pick(game.shop, game.turn) {
+    any holder: Printer { blocking.blockers(game.shop, game.turn).has(holder) }
+  }
+
+  if any printer: Printer { game.shop.has_page(printer) } { blocking.somebody_can_go_on(game.shop) }
+  if game.shop.has_page(game.turn) { blocking.somebody_is_to_blame(game.shop, game.turn) }
+}
+
 // The rule about waiting as a printer meets it, whatever record the game keeps of passes: after any
 // round of three moves, they're refused a wait only for waiting twice running with a piece to pick.
 pub fn only_a_second_wait_is_refused(take game: Game, round: [Move; 3]) -> Bool {

@@ -221,7 +221,7 @@ spec fn only_emptied(before: Shop, after: Shop, printer: Printer) -> Bool {
 }
 
 // Whoever goes last has all of the shop's type to draw on.
-proof fn last_can_finish(shop: Shop, first: Printer, second: Printer, last: Printer) {
+pub proof fn last_can_finish(shop: Shop, first: Printer, second: Printer, last: Printer) {
   require first != second and first != last and second != last
   claim every c: Character {
     shop.lacks(last, c) <= shop.in_case(c) + shop.held(first, c) + shop.held(second, c)
