@@ -2,10 +2,10 @@
 import server/scenarios { run_command }
 
 // Seed 3 first offers Five Peaks, The Evening Bell and The Lantern Feast.
-fn transcript(input: Str) -> Text {
+fn transcript(input: Str, seed: Int = 3) -> Text {
   var printed = ""
   scenarios.run(main, autostart: false, () => {
-    run = run_command("--seed 3", input: input)
+    run = run_command("--seed {seed}", input: input)
     expect run.exit_code == 0 and run.stderr == ""
     printed = run.stdout
   })
@@ -52,16 +52,22 @@ test "holding the king stalls the rivals until the page is printed" with scenari
   expect printed.contains("== 1 of 12 pages printed. Coins: You 6, Seokchan 0, Daldam 0 ==")
 }
 
-test "a player who always grabs the rarest piece jams twice, and loses" with scenarios {
+test "a player who always grabs the rarest piece jams, and loses" with scenarios {
   expect transcript("1\nk\nb\nm\np\nr\ns\n".repeat(100)).ends_with("""
     Ledger    Pages  Earned  Jams  Coins  Blocked
-    You           4      19     2     13  Seokchan for 1 turn, Daldam for 1 turn
-    Seokchan      4      25     0     25  Daldam for 4 turns
-    Daldam        4      23     0     23  Seokchan for 1 turn
-    The book is finished. Seokchan wins with 25 coins.\n
+    You           4      19     1     16  Seokchan for 1 turn, Daldam for 1 turn
+    Seokchan      4      24     0     24  You for 2 turns, Daldam for 4 turns
+    Daldam        4      24     0     24  You for 2 turns, Seokchan for 1 turn
+    The book is finished. Seokchan and Daldam tie with 24 coins each.\n
     """)
 }
 
 test "a player with nothing to pick waits without being asked" with scenarios {
   expect transcript("2\nsky\npine\n").contains("You wait, blocked. Seokchan holds bell.")
+}
+
+// These moves once had the three printers jam each other in turn for ever, with nothing printed.
+test "a player can't keep the printers jamming each other" with scenarios {
+  moves = "2\nsky\nmoon\nwait\nbell\nwait\n" + "moon\nsky\nmoon\nbell\nwait\n".repeat(20)
+  expect transcript(moves, seed: 144).contains("is printed, for")
 }

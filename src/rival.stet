@@ -59,15 +59,22 @@ fn appeal(shop: Shop, page: Page) -> F64 {
   F64(page.pay()) / F64(1 + page.text.size + 2 * shortages)
 }
 
-// The safe pick that leaves the others the fewest safe picks, and of those the scarcest.
+// The safe pick that's in shortest supply. Of those, the one that leaves the others the fewest safe
+// picks, and then the scarcest. If stalling the others came first, a player could keep all three
+// printers jamming each other for ever.
 fn tightest_safe_pick(shop: Shop, printer: Printer) -> Character? {
   claim (result is not none) == blocking.has_safe_pick(shop, printer)
   claim if result is some(character) { shop.is_safe_pick(printer, character) }
 
   blocking.safe_picks(shop, printer).min_by(character => {
     after = shop.with_piece_set(printer, character)
-    (room_for_others(after, printer), after.in_case(character))
+    (surplus(after, character), room_for_others(after, printer), after.in_case(character))
   })
+}
+
+// How many more of the character are in the case than the open pages need. It may be negative.
+fn surplus(shop: Shop, character: Character) -> Int {
+  shop.in_case(character) - Printer.all.sum(printer => shop.lacks(printer, character))
 }
 
 fn room_for_others(shop: Shop, printer: Printer) -> Int {

@@ -51,3 +51,23 @@ test "a player who hoards and waits whenever they may can't hold up the book" (s
 
   expect game.ledger.pages_printed() == 12
 }
+
+test "a player who jams whenever they can doesn't hold up the book" (seed: Int) {
+  waits_for_a_chance = each(false, true)
+  var game = Game.shuffled(seed)
+  for _ in 0..600 {
+    if game.is_over() { break }
+    jam = Character.all.first_where(
+      c => game.shop.can_pick(:you, c) and not game.shop.is_safe_pick(:you, c)
+    )
+    if game.turn == :you and jam is some(character) {
+      expect game.play(:pick(character)) is :jammed(_, _)
+    } else if game.turn == :you and waits_for_a_chance and game.refusal(:wait) is none {
+      _ = game.play(:wait)
+    } else {
+      _ = take_turn(edit game)
+    }
+  }
+
+  expect game.ledger.pages_printed() == 12
+}
