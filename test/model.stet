@@ -1,0 +1,112 @@
+// A second account of the rules and of the rivals' picks, which only counts pieces. It's quick
+// enough to search every position, and model.tests checks that the real game agrees with it.
+import /src/font { Character }
+
+// A number for each character, in the font's order. Seats are numbered too, with the player as 0.
+pub type Counts = [i8; 6]
+
+pub const no_type: Counts = [0; 6]
+pub const supply: Counts = counts_of(Character.all.flat_map(c => List.filled(c.cast, c)))
+
+pub fn counts_of(pieces: [Character]) -> Counts {
+  var counts = no_type
+  for piece in pieces { counts[Int(piece)] += 1 }
+  counts
+}
+
+pub type Effect = waited | set | printed | jammed
+
+// A printer with no page holds nothing and lacks nothing.
+pub data Position {
+  held: [Counts; 3] = [no_type; 3],
+  lacks: [Counts; 3] = [no_type; 3],
+  passed: [Bool; 3] = [false; 3],
+  turn: Int = 0,
+}
+
+fn Position.in_case(self, c: Int) -> i8 { supply[c] - @held[0][c] - @held[1][c] - @held[2][c] }
+
+// Finishes any page that can be finished, until none is left or none can be.
+pub fn Position.stuck_seats(self) -> [Bool; 3] {
+  var free = no_type, stuck = [true; 3]
+  for c in 0..6 { free[c] = @in_case(c) }
+  for _ in 0..3 {
+    for seat in 0..3 {
+      if not stuck[seat] or not covers(free, @lacks[seat]) { continue }
+      stuck[seat] = false
+      for c in 0..6 { free[c] += @held[seat][c] }
+    }
+  }
+
+  stuck
+}
+
+fn covers(free: Counts, needed: Counts) -> Bool {
+  for c in 0..6 {
+    if needed[c] > free[c] { return false }
+  }
+
+  true
+}
+
+pub fn Position.is_jammed(self) -> Bool { @stuck_seats().has(true) }
+
+pub fn Position.can_pick(self, seat: Int, c: Int) -> Bool {
+  @lacks[seat][c] > 0 and @in_case(c) > 0
+}
+
+pub fn Position.with_piece(self, seat: Int, c: Int) -> Position {
+  var after = self
+  after.held[seat][c] += 1
+  after.lacks[seat][c] -= 1
+  after
+}
+
+fn Position.is_safe(self, seat: Int, c: Int) -> Bool {
+  @can_pick(seat, c) and not @with_piece(seat, c).is_jammed()
+}
+
+const characters = [0, 1, 2, 3, 4, 5]
+
+fn Position.first_pick(self) -> Int? { characters.first_where(c => @can_pick(@turn, c)) }
+
+pub fn Position.may_wait(self) -> Bool { not @passed[@turn] or @first_pick() is none }
+
+// The piece that a rival picks, or none if it waits.
+pub fn Position.rivals_pick(self) -> Int? {
+  var best: (i8, Int, i8, Int)? = none
+  for c in characters {
+    if not @is_safe(@turn, c) { continue }
+    surplus = @in_case(c) - @lacks[0][c] - @lacks[1][c] - @lacks[2][c]
+    after = @with_piece(@turn, c)
+    room = [1, 2].sum(ahead => characters.count(d => after.is_safe((@turn + ahead) % 3, d)))
+    rank = (surplus, room, @in_case(c), c)
+    if best is not some(so_far) or rank < so_far { best = rank }
+  }
+
+  if best is some((_, _, _, c)) { c } else if @may_wait() { none } else { @first_pick() }
+}
+
+pub fn Position.claim_page(edit self, text: Counts) {
+  @lacks[@turn] = text
+  @turn = (@turn + 1) % 3
+}
+
+// Picks the piece, or waits if there's none.
+pub fn Position.play(edit self, pick: Int?) -> Effect {
+  seat = @turn
+  @passed[seat] = pick is none and @first_pick() is not none
+  @turn = (seat + 1) % 3
+  c = pick else return :waited
+
+  self = @with_piece(seat, c)
+  if @is_jammed() {
+    for d in 0..6 { @lacks[seat][d] += @held[seat][d] }
+    @held[seat] = no_type
+    return :jammed
+  }
+
+  if @lacks[seat] != no_type { return :set }
+  @held[seat] = no_type
+  :printed
+}
