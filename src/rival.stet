@@ -61,7 +61,7 @@ fn appeal(shop: Shop, page: Page) -> F64 {
 
 // The safe pick that's in shortest supply. Of those, the one that leaves the others the fewest safe
 // picks, and then the scarcest. If stalling the others came first, a player could keep all three
-// printers jamming each other for ever.
+// printers jamming each other for ever. test/games_end.stet checks that this order rules that out.
 fn tightest_safe_pick(shop: Shop, printer: Printer) -> Character? {
   claim (result is not none) == blocking.has_safe_pick(shop, printer)
   claim if result is some(character) { shop.is_safe_pick(printer, character) }

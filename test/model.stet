@@ -24,7 +24,7 @@ pub data Position {
   turn: Int = 0,
 }
 
-fn Position.in_case(self, c: Int) -> i8 { supply[c] - @held[0][c] - @held[1][c] - @held[2][c] }
+pub fn Position.in_case(self, c: Int) -> i8 { supply[c] - @held[0][c] - @held[1][c] - @held[2][c] }
 
 // Finishes any page that can be finished, until none is left or none can be.
 pub fn Position.stuck_seats(self) -> [Bool; 3] {
@@ -62,11 +62,11 @@ pub fn Position.with_piece(self, seat: Int, c: Int) -> Position {
   after
 }
 
-fn Position.is_safe(self, seat: Int, c: Int) -> Bool {
+pub fn Position.is_safe(self, seat: Int, c: Int) -> Bool {
   @can_pick(seat, c) and not @with_piece(seat, c).is_jammed()
 }
 
-const characters = [0, 1, 2, 3, 4, 5]
+pub const characters = [0, 1, 2, 3, 4, 5]
 
 fn Position.first_pick(self) -> Int? { characters.first_where(c => @can_pick(@turn, c)) }
 
