@@ -38,6 +38,36 @@ test "a mistake is explained, and doesn't cost the turn" with scenarios {
     """)
 }
 
+test "each refusal gives its own reason, and a pick gives the pass back" with scenarios {
+  printed = transcript("1\n1\nbell\nwait\nking\nwait\nsky\nwait\n")
+  expect printed.contains("""
+    Finish your page before you claim another.
+    Pick a piece: sky, river, pine, moon, king. Or wait.
+    Your page has no empty place for a bell.
+    Pick a piece: sky, river, pine, moon, king. Or wait.
+    You wait, though there was a safe pick.
+    """)
+  expect printed.contains("""
+    The case has no king left.
+    Pick a piece: sky, river, pine, moon. You can't wait again.
+    You waited last turn, so now you have to pick.
+    Pick a piece: sky, river, pine, moon. You can't wait again.
+    You pick a sky.
+    """)
+  expect printed.contains("Pick a piece: river, pine, moon. Or wait.\nYou wait, though")
+}
+
+test "the README's opening leads to the board that it shows" with scenarios {
+  expect transcript("claim 1\npick king\n").contains("""
+    == 0 of 12 pages printed. Coins: You 0, Seokchan 0, Daldam 0 ==
+              Page               Pays  Holds  Needs
+    You       Five Peaks            6  king   sky river pine moon
+    Seokchan  The Lantern Feast     8  bell   sky river moon moon (king)
+    Daldam    The Evening Bell      4  pine   sky (bell)
+    In the case: sky sky sky river river pine moon moon
+    """)
+}
+
 test "look, ledger and help print again, and don't cost the turn" with scenarios {
   (line, heading) =
     each(("look", "In the case:"), ("ledger", "Earned"), ("help", "SHARED TYPE CASE"))
