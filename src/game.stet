@@ -69,6 +69,8 @@ pub fn Game.new(take unclaimed: List<Page>) -> Game {
 }
 
 pub fn Game.shuffled(seed: Int) -> Game {
+  claim is_permutation(result.unclaimed, pages.manuscript)
+
   var unclaimed = pages.manuscript, rng = random.new(seed)
   rng.shuffle(edit unclaimed)
   Game.new(unclaimed)
