@@ -8,6 +8,9 @@
 - **Is it a jam if one printer can finish, and the other two never can?** The spec says both "leaves
   nobody able to finish" and "no order of finishing the open pages works". The second is taken as
   the rule, so it's a jam, and the fine falls on the printer whose pick caused it.
+- **Does a game have to end?** The spec doesn't say, and the rules alone let three printers jam each
+  other for ever. It's taken that it does. No rule was added for that, such as a limit on jams. It
+  rests on which safe pick the rivals prefer, so new pages or new rivals can break it.
 
 ## Rules that must always hold
 1. Every piece of type is in the case or in exactly one page.
@@ -18,12 +21,16 @@
 6. The shop is never left stuck: while a page is open, somebody has a safe pick.
 7. The ledger credits each page to its printer, and blames only a printer who held type that the
    blocked one was short of.
+8. A printer is refused a wait only for waiting twice running with a piece to pick.
+9. No page is claimed twice.
+10. Whatever moves the player makes, the book gets finished.
 
 ## Other rules
-- The player goes first, then Seokchan, then Daldam.
+- The player goes first.
 - A printer has one page at a time, and can't give it up, even after a jam. One with no page has to
   spend their turn claiming one of the three on offer.
-- A page pays a coin for each piece, and one more for each king or bell.
+- Of its safe picks, a rival takes the character that's in shortest supply for the open pages, then
+  the one that leaves the others the fewest safe picks, and then the one with fewest in the case.
 - A fine can leave a printer in debt.
 - A player for whom the case has nothing waits without being asked. Such a wait isn't a pass, so
   they may still wait on their next turn.

@@ -31,14 +31,35 @@ king. That's no jam, since the pages can be finished with yours first.
 ## What's proved
 - Every piece of type is in the case or in exactly one page.
 - A jam is declared exactly when a pick leaves no order of finishing the open pages.
-- Whoever jams pays the fine and returns all of their type. Whoever prints is paid and credited with
-  the page. Nothing else changes a purse or takes type from a page.
+- Whoever jams pays 3 coins, returns all of their type and keeps their page. A page's last piece
+  prints it, and its printer is credited and paid a coin for each piece, and one more for each king
+  or bell. Nothing else changes a purse or takes type from a page.
 - No turn begins in a jammed shop, and while a page is open, somebody has a safe pick.
-- A rival takes a safe pick whenever it has one. It jams only when it has none and may not wait.
+- Every move that the program makes for a rival is a safe pick, if it has one. A rival jams only
+  when it has none and may not wait.
+- A printer with a page may pick any piece that it needs and the case has. They're refused a wait
+  exactly when there's such a piece, and they waited on their last turn with one there too.
+- Each move passes the turn on, from you to Seokchan to Daldam. A refused move changes nothing.
+- Each page of the manuscript is dealt once. A printer with no page has three to choose from. They
+  get the one that they chose, and it leaves the offers for good.
 - The ledger counts a turn against another printer exactly when the one whose turn it was had no
-  safe pick, and the other held a character that the case had too few of for their page.
+  safe pick, and the other held a character that the case had too few of for their page. If a
+  printer has a page and no safe pick, there's always such a holder.
+- The game is over exactly when 12 pages are printed, and the leaders are those with the most coins.
+
+The proofs stop at the game's state. They don't say which move a typed line stands for, or that
+what's printed matches the state.
 
 ## What's only tested
-Reading commands, all that's printed (including who is named in a jam), a page's price, who wins,
-which page and which safe pick a rival prefers, and that games reach their end. That a page is
-still on offer when a rival needs one is checked at run time.
+- Reading commands, and all that's printed, including who is named in a jam or as the winner.
+- That a seed repeats its deal, which page and which safe pick a rival prefers, and when the player
+  waits unasked.
+- That games end, however the player moves. test/games_end.stet searches a model of the game for a
+  way to play for ever, with every three of the manuscript's pages and every way to share the type
+  among them. That the real game and its rivals agree with the model is tested in random play. The
+  result holds only for these pages, this font and this preference of the rivals, so it's searched
+  again by `stet test --scripts`.
+
+## What's checked at run time
+That a page needs no more of a character than the font has, that a game starts with at least 16
+pages, and that no count in the ledger overflows.
