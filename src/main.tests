@@ -101,3 +101,24 @@ test "a player can't keep the printers jamming each other" with scenarios {
   moves = "2\nsky\nmoon\nwait\nbell\nwait\n" + "moon\nsky\nmoon\nbell\nwait\n".repeat(20)
   expect transcript(moves, seed: 144).contains("is printed, for")
 }
+
+// Seokchan needs one river, and gets it when Daldam, who isn't stuck, prints.
+test "a jam doesn't name type that a printer who can finish will give back" with scenarios {
+  expect transcript("2\nriver\npine\n", seed: 807).contains("""
+    You pick the last pine. JAM! No order of finishing the pages works.
+      You need pine from Seokchan.
+      Seokchan needs pine from you.
+      You pay a fine
+    """)
+}
+
+// The player's page has one river, and each rival holds one.
+test "a jam doesn't ask two printers for a piece that either could supply" with scenarios {
+  expect transcript("3\npine\nmoon\n", seed: 33).contains("""
+    Daldam picks the last river. JAM! No order of finishing the pages works.
+      You need river from Seokchan or Daldam.
+      Seokchan needs pine from you.
+      Daldam needs river from Seokchan.
+      Daldam pays a fine
+    """)
+}
