@@ -1,5 +1,7 @@
+import random
 import ./fixtures { game_with, page_of }
 import ./game { Move }
+import ./pages
 
 fn told(texts: [List<Character>], moves: [Move]) -> Text {
   var played = game_with(texts, []), lines = List<Text>()
@@ -47,4 +49,61 @@ test "the ending names the winner, or those who tie" {
 test "a wait to avoid a jam is told apart from a wait at an empty case" {
   expect told([[:king, :bell], [:bell, :king], [:sky]], [:pick(:king), :wait])
     .ends_with("Seokchan waits rather than jam. You hold king.")
+}
+
+// Whether there's enough of the character for the printer's page, leaving out what these printers
+// hold.
+fn can_do_without(shop: Shop, printer: Printer, character: Character, holders: [Printer]) -> Bool {
+  open = shop.bench(printer) else return true
+  var pieces = copy shop.case
+  for other in Printer.all {
+    if not holders.has(other) and shop.bench(other) is some(theirs) { pieces.extend(theirs.pieces) }
+  }
+
+  character.count_in(pieces) >= character.count_in(open.page.text)
+}
+
+// The report's lines that say what this printer needs.
+fn needs_told(report: Str, printer: Printer) -> List<Text> {
+  report.lines()
+    .filter(line => line.starts_with("  {name(printer)} need"))
+    .map(line => line.lower_ascii())
+}
+
+fn check_report(report: Str, jammed: Shop, stuck: [Printer]) {
+  for printer in Printer.all {
+    lines = needs_told(report, printer)
+    expect lines.is_empty() != stuck.has(printer)
+
+    others = Printer.all.filter(other => other != printer)
+    for holders in [others[..1], others[1..], others[..]] {
+      whom = holders.map(holder => holder.name).join(" or ")
+      for c in Character.all {
+        is_told = lines.any(line => line.contains(c.name) and line.ends_with(" from {whom}."))
+        is_needed = stuck.has(printer)
+          and holders.all(holder => stuck.has(holder))
+          and not can_do_without(jammed, printer, c, holders)
+          and holders.all(
+            spared => can_do_without(jammed, printer, c, holders.filter(h => h != spared))
+          )
+        expect is_told == is_needed
+      }
+    }
+  }
+}
+
+test "a jam names just the type that a stuck printer can't do without, and who has it" (seed: Int) {
+  var shop = Shop.new(), rng = random.new(seed)
+  for _ in 0..300 {
+    printer = Printer.all[rng.below(3)]
+    if not shop.has_page(printer) {
+      shop.open_page(printer, pages.manuscript[rng.below(pages.manuscript.size)])
+    }
+
+    character = rng.choice(Character.all.filter(c => shop.can_pick(printer, c))) else continue
+    before = shop
+    :jammed(jam) = shop.pick(printer, character) else continue
+    report = turn(before, printer, :jammed(character, jam))
+    check_report(report, before.with_piece_set(printer, character), jam.stuck)
+  }
 }
