@@ -36,6 +36,8 @@
   they may still wait on their next turn.
 - A turn that begins with no safe pick counts as blocked, whether it ends in a wait or a jam. If two
   printers were in the way, it counts against both.
+- A jam's report names only the type that each stuck printer can't do without, and not what a
+  printer who can finish will give back. If either of two holders would do, it says "or".
 - Pages that are open when the book is finished pay nothing. Printers with equal coins tie.
 - A mistyped or refused command doesn't cost the turn, and a blank line shows the shop again.
 - Quitting, or the end of input, prints the ledger and names no winner. Nothing is saved.

@@ -21,6 +21,15 @@ pub fn withheld(shop: Shop, holder: Printer, printer: Printer) -> List<Character
   Character.all.filter(c => shop.held(holder, c) > 0 and shop.lacks(printer, c) > shop.in_case(c))
 }
 
+// The characters that the printer's page can't be finished without taking from these others, even
+// once all the rest of the type is back in the case.
+pub fn needed_from(shop: Shop, holders: [Printer], printer: Printer) -> List<Character> {
+  Character.all.filter(c => {
+    elsewhere = c.cast - holders.sum(holder => shop.held(holder, c))
+    shop.held(printer, c) + shop.lacks(printer, c) > elsewhere
+  })
+}
+
 // The printers to blame if this one has no safe pick.
 pub fn blockers(shop: Shop, printer: Printer) -> List<Printer> {
   claim every holder: Printer {

@@ -65,17 +65,24 @@ fn waiting(shop: Shop, printer: Printer) -> Text {
   text
 }
 
-// A line for each of the other stuck printers who has type that this one is short of.
+// A line for each of the other stuck printers whose type this one can't do without, and a last one
+// for the type that either of them could supply.
 fn stuck_lines(shop: Shop, printer: Printer, stuck: [Printer]) -> Text {
-  var text = ""
-  for holder in stuck {
-    withheld = blocking.withheld(shop, holder, printer)
-    if holder == printer or withheld.is_empty() { continue }
-    whom = if holder == :you { "you" } else { name(holder) }
-    text.add("  {does(printer, "need")} {names(withheld)} from {whom}.\n")
+  others = stuck.filter(other => other != printer)
+  var text = "", from_either = blocking.needed_from(shop, others, printer)
+  for holder in others {
+    needed = blocking.needed_from(shop, [holder], printer)
+    text.add(need_line(printer, needed, [holder]))
+    from_either.retain(character => not needed.has(character))
   }
 
-  text
+  text + need_line(printer, from_either, others)
+}
+
+fn need_line(printer: Printer, needed: [Character], holders: [Printer]) -> Text {
+  if needed.is_empty() { return "" }
+  whom = holders.map(holder => if holder == :you { "you" } else { name(holder) }).join(" or ")
+  "  {does(printer, "need")} {names(needed)} from {whom}.\n"
 }
 
 pub fn ending(ledger: Ledger) -> Text {
