@@ -24,6 +24,13 @@ claim before Game.play(game, move) {
   }
 }
 
+// However it reaches the game, a rival's move never jams the shop if they could have waited.
+claim before Game.play(game, move) {
+  if game.turn != :you and move is :pick(character) {
+    game.shop.is_safe_pick(game.turn, character) or game.must_pick()
+  }
+}
+
 fn print_board(game: Game) { Console.print("\n{view.board(game)}") }
 
 // Asks until the player has made a move. Returns false if they leave instead.

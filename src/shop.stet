@@ -56,6 +56,10 @@ pub fn Shop.lacks(self, printer: Printer, character: Character) -> Int {
 }
 
 pub fn Shop.needs_type(self, printer: Printer) -> Bool {
+  // A page is finished exactly when it holds a piece for every character of its text.
+  claim result
+    == (@bench(printer) is some(open) and not is_permutation(open.pieces, open.page.text))
+
   Character.all.any(character => @lacks(printer, character) > 0)
 }
 
