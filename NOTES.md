@@ -4,10 +4,17 @@
 - **May a printer pass?** The spec doesn't say, but "a rival never causes a jam when it has a safe
   pick" suggests that one with no safe pick can be made to. So a printer may wait, but not twice
   running while the case has a piece that their page needs. With free passes no rival would ever
-  be fined, and with none there'd be no choice between a risky pick and a lost turn.
+  be fined, and with none there'd be no choice between a risky pick and a lost turn. The rule can
+  force a fine on the player too, as with `--seed 28` and the moves `1`, `river` and `wait`.
 - **Is it a jam if one printer can finish, and the other two never can?** The spec says both "leaves
   nobody able to finish" and "no order of finishing the open pages works". The second is taken as
-  the rule, so it's a jam, and the fine falls on the printer whose pick caused it.
+  the rule, so it's a jam, and the fine falls on the printer whose pick caused it. See `--seed 6`
+  with `3`, `pine` and `bell`. Under the first, a later move by the third printer could be fined.
+- **Who counts as blocking a turn?** The spec doesn't say. It's taken to be whoever holds a character
+  that the case has too few of for the blocked page. The alternative is whoever could unblock the
+  turn by returning their type, and the two sometimes differ. With `--seed 309`, `1` and `moon`,
+  Daldam is blamed, though the player couldn't safely pick Daldam's river. With `--seed 33`, `3` and
+  `pine`, the player isn't blamed, though without their pine Daldam would have a safe pick.
 - **Does a game have to end?** The spec doesn't say, and the rules alone let three printers jam each
   other for ever. It's taken that it does. No rule was added for that, such as a limit on jams. It
   rests on which safe pick the rivals prefer, so new pages or new rivals can break it.

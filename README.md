@@ -51,7 +51,8 @@ The proofs stop at the game's state. They don't say which move a typed line stan
 what's printed matches the state.
 
 ## What's only tested
-- Reading commands, and all that's printed, including who is named in a jam or as the winner.
+- Reading commands, and all that's printed, including who is named as the winner, and who is said to
+  need what from whom in a jam.
 - That a seed repeats its deal, which page and which safe pick a rival prefers, and when the player
   waits unasked.
 - That games end, however the player moves. test/games_end.stet searches a model of the game for a
@@ -62,4 +63,4 @@ what's printed matches the state.
 
 ## What's checked at run time
 That a page needs no more of a character than the font has, that a game starts with at least 16
-pages, and that no count in the ledger overflows.
+pages, that a piece is moved only from the case to a page that needs it, and that no count overflows.
