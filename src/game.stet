@@ -4,7 +4,7 @@ import ./blocking
 import ./font { Character }
 import ./ledger { Ledger }
 import ./pages { Page }
-import ./shop { Jam, OpenPage, Printer, Shop }
+import ./shop { OpenPage, PieceResult, Printer, Shop }
 
 pub const book_pages = 12
 const pages_on_offer = 3
@@ -24,12 +24,15 @@ pub type Refusal =
   | not_in_case(Character)
   | must_pick
 
-pub type Outcome =
-  | claimed(Page)
-  | set(Character)
-  | printed(Character, Page)
-  | jammed(Character, Jam)
-  | waited
+pub type Outcome = claimed(Page) | picked(Character, PieceResult) | waited
+
+// What came of the piece that the printer took, if they took one.
+pub spec fn Outcome.effect(self) -> PieceResult? {
+  match self {
+    :picked(_, effect) => effect
+    :claimed(_) | :waited => none
+  }
+}
 
 // `has_passed` says who waited on their last turn although they could have picked.
 pub type Game {
@@ -152,7 +155,7 @@ pub fn Game.play(edit self, move: Move) -> Outcome {
 
   // The only move that jams the shop is an unsafe pick.
   claim if succeeds {
-    (result is :jammed(_, _))
+    (result.effect() is some(:jammed(_)))
       == (move is :pick(character) and not (old @shop).is_safe_pick(old @turn, character))
   }
 
@@ -160,33 +163,35 @@ pub fn Game.play(edit self, move: Move) -> Outcome {
   claim if succeeds and move is :wait { result is :waited and @shop == old @shop }
   claim if succeeds and move is :pick(picked) {
     with_piece = (old @shop).with_piece_set(old @turn, picked)
-    match result {
-      :set(c) => c == picked and @shop == with_piece and with_piece.needs_type(old @turn)
-      :printed(c, _) =>
-        c == picked and not with_piece.needs_type(old @turn) and not @shop.has_page(old @turn)
-      :jammed(c, jam) => c == picked
-        and @shop.bench(old @turn)?.page == (old @shop).bench(old @turn)?.page
-        and jam.returned == with_piece.bench(old @turn)?.pieces
-      :claimed(_) | :waited => false
-    }
+    result is :picked(c, effect)
+      and c == picked
+      and is_settled(with_piece, @shop, old @turn, effect)
   }
 
   // A printer is paid for printing and fined for jamming, and nothing else changes their purse.
   claim if succeeds {
     before = (old @ledger).account(old @turn)
     after = @ledger.account(old @turn)
-    after.pages == before.pages + (if result is :printed(_, _) { 1 } else { 0 })
-      and after.earned == before.earned + (if result is :printed(_, page) { page.pay() } else { 0 })
-      and after.jams == before.jams + (if result is :jammed(_, _) { 1 } else { 0 })
+    after.pages == before.pages + (if result.effect() is some(:printed(_)) { 1 } else { 0 })
+      and after.earned
+        == before.earned + (if result.effect() is some(:printed(page)) { page.pay() } else { 0 })
+      and after.jams == before.jams + (if result.effect() is some(:jammed(_)) { 1 } else { 0 })
   }
 
   // The page that's paid for is the one that the printer had claimed.
-  claim if succeeds and result is :printed(_, page) { page == (old @shop).bench(old @turn)?.page }
+  claim if succeeds and result.effect() is some(:printed(page)) {
+    page == (old @shop).bench(old @turn)?.page
+  }
+
+  // A page stays on its bench until it's printed, even through a jam.
+  claim if succeeds and move is not :claim_page(_) and result.effect() is not some(:printed(_)) {
+    @shop.bench(old @turn)?.page == (old @shop).bench(old @turn)?.page
+  }
 
   // A printer gives back all of their type if they print or jam, and otherwise none of it.
   claim if succeeds {
     every c: Character {
-      if result is :printed(_, _) | :jammed(_, _) {
+      if result.effect() is some(:printed(_) | :jammed(_)) {
         @shop.held(old @turn, c) == 0
       } else {
         @shop.held(old @turn, c) >= (old @shop).held(old @turn, c)
@@ -225,17 +230,21 @@ pub fn Game.play(edit self, move: Move) -> Outcome {
       @shop.open_page(printer, page)
       :claimed(page)
     }
-    :pick(character) => match @shop.pick(printer, character) {
-      :set => :set(character)
-      :printed(page) => {
-        @ledger.record_page(printer, page)
-        :printed(character, page)
-      }
-      :jammed(jam) => {
-        @ledger.record_jam(printer)
-        :jammed(character, jam)
-      }
+    :pick(character) => {
+      effect = @shop.pick(printer, character)
+      @ledger.record_result(printer, effect)
+      :picked(character, effect)
     }
+  }
+}
+
+// `after` is what a printing, a jam or neither leaves of the shop in which the piece was set.
+spec fn is_settled(with_piece: Shop, after: Shop, printer: Printer, effect: PieceResult) -> Bool {
+  match effect {
+    :set => after == with_piece and with_piece.needs_type(printer)
+    :printed(_) => not with_piece.needs_type(printer) and not after.has_page(printer)
+    :jammed(jam) => after.bench(printer)?.page == with_piece.bench(printer)?.page
+      and jam.returned == with_piece.bench(printer)?.pieces
   }
 }
 

@@ -22,7 +22,7 @@ test "a printer with a page picks only what it needs and the case has" {
 
 test "the last piece prints the page and pays its printer" {
   var game = game_with([[:king, :sky], [:pine], [:river]], [:pick(:king), :wait, :wait])
-  expect game.play(:pick(:sky)) == :printed(:sky, page_of([:king, :sky]))
+  expect game.play(:pick(:sky)) == :picked(:sky, :printed(page_of([:king, :sky])))
   expect game.ledger.account(:you) == ledger.Account { pages: 1, earned: 3 }
 }
 
@@ -32,7 +32,7 @@ test "a printer can't pass twice running, even to avoid a jam" {
     [:pick(:king), :wait, :wait, :pick(:sky)],
   )
   expect game.play(:wait) fails :must_pick
-  expect game.play(:pick(:bell)) is :jammed(:bell, _)
+  expect game.play(:pick(:bell)) is :picked(:bell, :jammed(_))
   expect game.ledger.account(:seokchan) == ledger.Account { jams: 1, blocked_by: [2, 0, 0] }
 
   // Daldam passed up a safe pick, which is nobody else's fault.

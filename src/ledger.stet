@@ -1,6 +1,6 @@
 // The record of pages, fines and who blocked whom.
 import ./pages { Page }
-import ./shop { Printer }
+import ./shop { PieceResult, Printer }
 
 pub const fine = 3
 
@@ -29,6 +29,14 @@ pub fn Ledger.record_page(edit self, printer: Printer, page: Page) {
 }
 
 pub fn Ledger.record_jam(edit self, printer: Printer) { @accounts[Int(printer)].jams += 1 }
+
+pub fn Ledger.record_result(edit self, printer: Printer, effect: PieceResult) {
+  match effect {
+    :set => {}
+    :printed(page) => @record_page(printer, page)
+    :jammed(_) => @record_jam(printer)
+  }
+}
 
 pub fn Ledger.record_blocked(edit self, printer: Printer, blockers: [Printer]) {
   spec before = (old self).account(printer)

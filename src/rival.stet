@@ -11,13 +11,13 @@ pub fn take_turn(edit game: Game) -> Outcome {
 
   // A rival never causes a jam when it has a safe pick, or when it could have waited.
   claim succeeds
-  claim if succeeds and result is :jammed(_, _) {
+  claim if succeeds and result.effect() is some(:jammed(_)) {
     not blocking.has_safe_pick(old game.shop, old game.turn) and (old game).must_pick()
   }
 
   // It takes a safe pick whenever it has one.
   claim if succeeds and blocking.has_safe_pick(old game.shop, old game.turn) {
-    result is :set(character) | :printed(character, _)
+    result is :picked(character, :set | :printed(_))
       and (old game.shop).is_safe_pick(old game.turn, character)
   }
 

@@ -19,7 +19,7 @@ test "a rival stops short of a jam: it picks safely, then waits, and jams only w
     _ = take_turn(edit game)
   }
 
-  expect outcomes is [:set(:pine), :waited, :jammed(:bell, _)]
+  expect outcomes is [:picked(:pine, :set), :waited, :picked(:bell, :jammed(_))]
 }
 
 test "a rival claims the page that pays best for its time, unless its type is out" {
@@ -61,7 +61,7 @@ test "a player who jams whenever they can doesn't hold up the book" (seed: Int) 
       c => game.shop.can_pick(:you, c) and not game.shop.is_safe_pick(:you, c)
     )
     if game.turn == :you and jam is some(character) {
-      expect game.play(:pick(character)) is :jammed(_, _)
+      expect game.play(:pick(character)) is :picked(_, :jammed(_))
     } else if game.turn == :you and waits_for_a_chance and game.refusal(:wait) is none {
       _ = game.play(:wait)
     } else {

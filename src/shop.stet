@@ -32,7 +32,7 @@ pub type Shop { pub readonly case: List<Character>, benches: [OpenPage?; 3] }
 // `stuck` are the printers who could never have finished, and `returned` is the culprit's type.
 pub data Jam { stuck: List<Printer>, returned: List<Character> }
 
-pub type PickResult = set | printed(Page) | jammed(Jam)
+pub type PieceResult = set | printed(Page) | jammed(Jam)
 
 pub fn Shop.new() -> Shop {
   Shop { case: font.every_piece(), benches: [none, none, none] }
@@ -160,7 +160,7 @@ pub fn Shop.open_page(edit self, printer: Printer, take page: Page) {
 
 // Moves a piece from the case to the printer's page. If that jams the shop, the printer keeps the
 // page but returns its type. If it completes the page, the page is printed.
-pub fn Shop.pick(edit self, printer: Printer, character: Character) -> PickResult {
+pub fn Shop.pick(edit self, printer: Printer, character: Character) -> PieceResult {
   proved require @can_pick(printer, character)
 
   // A jam is declared exactly when no order of finishing the open pages works.

@@ -3,7 +3,7 @@ import ./blocking
 import ./font { Character }
 import ./game { Outcome }
 import ./ledger { Ledger, fine }
-import ./shop { Printer, Shop }
+import ./shop { PieceResult, Printer, Shop }
 import ./view { labels, name }
 
 // "You pick" or "Daldam picks".
@@ -18,15 +18,23 @@ pub fn turn(before: Shop, printer: Printer, outcome: Outcome) -> Text {
   match outcome {
     :claimed(page) => "{does(printer, "claim")} \"{page.title}\": {labels(page.text)}."
     :waited => waiting(before, printer)
-    :set(character) => "{picking(before, printer, character)}."
-    :printed(character, page) => {
-      impression = page.text.map(piece => piece.hanja).join("")
-      "{picking(before, printer, character)}. \"{page.title}\" is printed, for {coins(page.pay())}: {impression}"
-    }
-    :jammed(character, jam) => {
+    :picked(character, effect) => {
       after = before.with_piece_set(printer, character)
-      var text =
-        "{picking(before, printer, character)}. JAM! No order of finishing the pages works.\n"
+      "{picking(before, printer, character)}.{printing_or_jam(after, printer, effect)}"
+    }
+  }
+}
+
+// `after` is the shop just after the piece was set.
+fn printing_or_jam(after: Shop, printer: Printer, effect: PieceResult) -> Text {
+  match effect {
+    :set => ""
+    :printed(page) => {
+      impression = page.text.map(piece => piece.hanja).join("")
+      " \"{page.title}\" is printed, for {coins(page.pay())}: {impression}"
+    }
+    :jammed(jam) => {
+      var text = " JAM! No order of finishing the pages works.\n"
       for stuck in jam.stuck { text.add(stuck_lines(after, stuck, jam.stuck)) }
       text
         + "  {does(printer, "pay")} a fine of {coins(fine)}. Back to the case: {labels(jam.returned)}."

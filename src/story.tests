@@ -103,7 +103,7 @@ test "a jam names just the type that a stuck printer can't do without, and who h
     character = rng.choice(Character.all.filter(c => shop.can_pick(printer, c))) else continue
     before = shop
     :jammed(jam) = shop.pick(printer, character) else continue
-    report = turn(before, printer, :jammed(character, jam))
+    report = turn(before, printer, :picked(character, :jammed(jam)))
     check_report(report, before.with_piece_set(printer, character), jam.stuck)
   }
 }

@@ -27,9 +27,9 @@ fn pick_or_wait(edit real: Game, edit model: Position, edit rng: random.Rng) {
   effect = model.play(pick)
   match real.play(move_of(pick)) {
     :waited => expect effect == :waited
-    :set(_) => expect effect == :set
-    :printed(_, _) => expect effect == :printed
-    :jammed(character, jam) => {
+    :picked(_, :set) => expect effect == :set
+    :picked(_, :printed(_)) => expect effect == :printed
+    :picked(character, :jammed(jam)) => {
       stuck = before.with_piece(before.turn, Int(character)).stuck_seats()
       expect effect == :jammed
       expect Printer.all.all(printer => jam.stuck.has(printer) == stuck[Int(printer)])
