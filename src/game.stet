@@ -4,7 +4,7 @@ import ./blocking
 import ./font { Character }
 import ./ledger { Ledger }
 import ./pages { Page }
-import ./shop { OpenPage, PieceResult, Printer, Shop }
+import ./shop { OpenPage, PieceResult, Printer, Shop, is_settled }
 
 pub const book_pages = 12
 const pages_on_offer = 3
@@ -235,16 +235,6 @@ pub fn Game.play(edit self, move: Move) -> Outcome {
       @ledger.record_result(printer, effect)
       :picked(character, effect)
     }
-  }
-}
-
-// `after` is what a printing, a jam or neither leaves of the shop in which the piece was set.
-spec fn is_settled(with_piece: Shop, after: Shop, printer: Printer, effect: PieceResult) -> Bool {
-  match effect {
-    :set => after == with_piece and with_piece.needs_type(printer)
-    :printed(_) => not with_piece.needs_type(printer) and not after.has_page(printer)
-    :jammed(jam) => after.bench(printer)?.page == with_piece.bench(printer)?.page
-      and jam.returned == with_piece.bench(printer)?.pieces
   }
 }
 

@@ -13,8 +13,13 @@ pub fn Printer.next(self) -> Printer {
   }
 }
 
+// The one purchase that goes with each page. It's `returned` once a jam has sent the piece back.
+pub type Purchase = unused | held(Character) | returned
+
 // A page that has been claimed, and the pieces that are set in it so far.
-pub data OpenPage { page: Page, pieces: List<Character> = [] }
+pub data OpenPage { page: Page, pieces: List<Character> = [], purchase: Purchase = :unused }
+
+pub data Sale { character: Character, seller: Printer }
 
 pub type Shop { pub readonly case: List<Character>, benches: [OpenPage?; 3] }
   // Every piece of type is in the case or in exactly one page.
@@ -28,6 +33,9 @@ pub type Shop { pub readonly case: List<Character>, benches: [OpenPage?; 3] }
 
   // Nobody holds a piece that their page has no place for.
   claim every printer: Printer, character: Character { @lacks(printer, character) >= 0 }
+
+  // A piece that's marked as bought is still in its buyer's page.
+  claim every printer: Printer, character: Character { @for_sale(printer, character) >= 0 }
 
 // `stuck` are the printers who could never have finished, and `returned` is the culprit's type.
 pub data Jam { stuck: List<Printer>, returned: List<Character> }
@@ -65,6 +73,31 @@ pub fn Shop.needs_type(self, printer: Printer) -> Bool {
 
 pub fn Shop.can_pick(self, printer: Printer, character: Character) -> Bool {
   @lacks(printer, character) > 0 and @in_case(character) > 0
+}
+
+pub fn Shop.purchase(self, printer: Printer) -> Purchase { @bench(printer)?.purchase else :unused }
+
+pub fn Shop.has_bought(self, printer: Printer) -> Bool { @purchase(printer) != :unused }
+
+// Every piece in a page is for sale, unless it was bought.
+pub fn Shop.for_sale(self, printer: Printer, character: Character) -> Int {
+  @held(printer, character) - (if @purchase(printer) == :held(character) { 1 } else { 0 })
+}
+
+pub fn Shop.can_buy(self, buyer: Printer, sale: Sale) -> Bool {
+  not @has_bought(buyer)
+    and @lacks(buyer, sale.character) > @in_case(sale.character)
+    and sale.seller != buyer
+    and @for_sale(sale.seller, sale.character) > 0
+}
+
+// Every purchase that the printer may make, safe or not.
+pub fn Shop.sales(self, buyer: Printer) -> List<Sale> {
+  claim every sale: Sale { result.has(sale) == @can_buy(buyer, sale) }
+
+  Character.all
+    .flat_map(character => Printer.all.map(seller => Sale { character, seller }))
+    .filter(sale => @can_buy(buyer, sale))
 }
 
 // Whether the pages can be finished in this order, each from the case and the type that the earlier
@@ -130,6 +163,7 @@ pub fn Shop.with_piece_set(self, printer: Printer, character: Character) -> Shop
   }
 
   claim every other: Printer { other == printer or result.bench(other) == @bench(other) }
+  claim result.purchase(printer) == @purchase(printer)
 
   var case = copy @case, benches = copy @benches
   at = case.find(character) else panic("a piece that can be picked is in the case")
@@ -143,6 +177,45 @@ pub fn Shop.is_safe_pick(self, printer: Printer, character: Character) -> Bool {
     == (@can_pick(printer, character) and @with_piece_set(printer, character).some_order_works())
 
   @can_pick(printer, character) and @with_piece_set(printer, character).stuck_printers().is_empty()
+}
+
+// The shop just after a piece has moved from the seller's page to the buyer's, before any printing
+// or jam.
+pub fn Shop.with_piece_sold(self, buyer: Printer, sale: Sale) -> Shop {
+  require @can_buy(buyer, sale)
+
+  // Just that piece moves, and the seller needs it again.
+  claim result.case == @case
+  claim every printer: Printer, c: Character {
+    gained = if printer == buyer and c == sale.character { 1 } else { 0 }
+    lost = if printer == sale.seller and c == sale.character { 1 } else { 0 }
+    result.held(printer, c) == @held(printer, c) + gained - lost
+      and result.lacks(printer, c) == @lacks(printer, c) - gained + lost
+  }
+
+  claim every printer: Printer { result.bench(printer)?.page == @bench(printer)?.page }
+  claim every other: Printer {
+    other == buyer or other == sale.seller or result.bench(other) == @bench(other)
+  }
+
+  claim result.purchase(buyer) == :held(sale.character)
+  claim result.purchase(sale.seller) == @purchase(sale.seller)
+
+  var benches = copy @benches
+  edit selling = benches[Int(sale.seller)] else panic("a printer who holds type has a page")
+  at = selling.pieces.find(sale.character) else panic("a piece that's for sale is in the page")
+  piece = selling.pieces.remove(at)
+
+  edit buying = benches[Int(buyer)] else panic("a printer who can buy has a page")
+  buying.pieces.push(piece)
+  buying.purchase = :held(piece)
+  Shop { case: copy @case, benches }
+}
+
+pub fn Shop.is_safe_purchase(self, buyer: Printer, sale: Sale) -> Bool {
+  claim result == (@can_buy(buyer, sale) and @with_piece_sold(buyer, sale).some_order_works())
+
+  @can_buy(buyer, sale) and @with_piece_sold(buyer, sale).stuck_printers().is_empty()
 }
 
 pub fn Shop.open_page(edit self, printer: Printer, take page: Page) {
@@ -162,47 +235,74 @@ pub fn Shop.open_page(edit self, printer: Printer, take page: Page) {
 // page but returns its type. If it completes the page, the page is printed.
 pub fn Shop.pick(edit self, printer: Printer, character: Character) -> PieceResult {
   proved require @can_pick(printer, character)
-
-  // A jam is declared exactly when no order of finishing the open pages works.
-  claim (result is :jammed(_))
-    == not (old self).with_piece_set(printer, character).some_order_works()
-
-  // The jam lists just the pieces that the culprit gave back.
-  claim if result is :jammed(jam) {
-    jam.returned == (old self).with_piece_set(printer, character).bench(printer)?.pieces
-  }
+  claim is_settled((old self).with_piece_set(printer, character), self, printer, result)
 
   // Returning the culprit's type is always enough to clear a jam.
   claim if (old self).some_order_works() { @some_order_works() }
 
-  // The picker keeps their type unless they print or jam, and nobody else's page is touched.
-  claim if result is :set {
-    self == (old self).with_piece_set(printer, character)
-  } else {
-    every c: Character { @held(printer, c) == 0 }
-  }
-
-  claim every other: Printer { other == printer or @bench(other) == (old self).bench(other) }
-
-  // The page is printed when its last piece is set. Until then it stays on the bench.
-  claim if result is :printed(page) {
-    page == (old self).bench(printer)?.page
-      and not @has_page(printer)
-      and not (old self).with_piece_set(printer, character).needs_type(printer)
-  } else {
-    @bench(printer)?.page == (old self).bench(printer)?.page and @needs_type(printer)
-  }
-
   self = @with_piece_set(printer, character)
+  effect = @settle(printer)
+  if effect is :jammed(_) {
+    proof an_empty_page_jams_nobody(old self, self, printer)
+  }
+
+  effect
+}
+
+// Moves a piece from the seller's page to the buyer's, which then prints or jams as after a pick.
+pub fn Shop.buy(edit self, buyer: Printer, sale: Sale) -> PieceResult {
+  proved require @can_buy(buyer, sale)
+  claim is_settled((old self).with_piece_sold(buyer, sale), self, buyer, result)
+
+  // Returning the buyer's type is enough to clear a jam, though the seller is now a piece short.
+  claim if (old self).some_order_works() { @some_order_works() }
+
+  self = @with_piece_sold(buyer, sale)
+  effect = @settle(buyer)
+  if effect is :jammed(_) {
+    proof an_empty_page_jams_nobody(old self, self, buyer)
+  }
+
+  effect
+}
+
+// Declares a jam or prints the page, if the piece that the printer has just set calls for either.
+fn Shop.settle(edit self, printer: Printer) -> PieceResult {
+  claim is_settled(old self, self, printer, result)
+  claim if result is not :jammed(_) { @some_order_works() }
+
   stuck = @stuck_printers()
   if not stuck.is_empty() {
-    OpenPage { page, pieces } = @close_page(printer)
-    @open_page(printer, page)
-    proof an_empty_page_jams_nobody(old self, self, printer)
-    return :jammed(Jam { stuck, returned: pieces })
+    purchase = if @has_bought(printer) { Purchase.returned } else { Purchase.unused }
+    open = @close_page(printer)
+    @benches[Int(printer)] = OpenPage { page: open.page, purchase }
+    return :jammed(Jam { stuck, returned: open.pieces })
   }
 
   if @needs_type(printer) { :set } else { :printed(@close_page(printer).page) }
+}
+
+// What follows once a piece has been set in the printer's page, whether it was picked or bought. A
+// jam is declared exactly when no order of finishing the open pages works. Otherwise the page is
+// printed if that was its last piece. Either way, nobody else's page is touched.
+pub spec fn is_settled(
+  with_piece: Shop,
+  after: Shop,
+  printer: Printer,
+  effect: PieceResult,
+) -> Bool {
+  (effect is :jammed(_)) == not with_piece.some_order_works() and match effect {
+    :set => after == with_piece and with_piece.needs_type(printer)
+    :printed(page) => page == with_piece.bench(printer)?.page
+      and not with_piece.needs_type(printer)
+      and only_emptied(with_piece, after, printer)
+      and not after.has_page(printer)
+    :jammed(jam) => jam.returned == with_piece.bench(printer)?.pieces
+      and only_emptied(with_piece, after, printer)
+      and after.bench(printer)?.page == with_piece.bench(printer)?.page
+      and after.needs_type(printer)
+      and after.has_bought(printer) == with_piece.has_bought(printer)
+  }
 }
 
 // Takes the printer's page off their bench, and returns its type to the case.
@@ -221,6 +321,15 @@ fn Shop.close_page(edit self, printer: Printer) -> OpenPage {
 spec fn only_emptied(before: Shop, after: Shop, printer: Printer) -> Bool {
   (every c: Character { after.held(printer, c) == 0 }) and every other: Printer {
     other == printer or after.bench(other) == before.bench(other)
+  }
+}
+
+// The printer now holds nothing, and the others have the same pages, with no more type in them.
+spec fn only_gave_back(before: Shop, after: Shop, printer: Printer) -> Bool {
+  (every c: Character { after.held(printer, c) == 0 }) and every other: Printer, c: Character {
+    given_back = before.held(other, c) - after.held(other, c)
+    other == printer
+      or (given_back >= 0 and after.lacks(other, c) == before.lacks(other, c) + given_back)
   }
 }
 
@@ -243,7 +352,7 @@ proof fn all_type_is_somewhere(shop: Shop, first: Printer, second: Printer, thir
 
 // A printer who holds nothing can go last, while the other two keep their order.
 proof fn an_empty_page_jams_nobody(before: Shop, after: Shop, printer: Printer) {
-  require only_emptied(before, after, printer)
+  require only_gave_back(before, after, printer)
   claim if before.some_order_works() { after.some_order_works() }
 
   // Either of the other two may have been ahead.
@@ -253,7 +362,7 @@ proof fn an_empty_page_jams_nobody(before: Shop, after: Shop, printer: Printer) 
 
 proof fn can_go_last(before: Shop, after: Shop, a: Printer, b: Printer, last: Printer) {
   require a != b and a != last and b != last
-  require only_emptied(before, after, last)
+  require only_gave_back(before, after, last)
   claim if before.order_works(last, a, b)
       or before.order_works(a, last, b)
       or before.order_works(a, b, last) {
@@ -263,6 +372,4 @@ proof fn can_go_last(before: Shop, after: Shop, a: Printer, b: Printer, last: Pr
   all_type_is_somewhere(before, a, b, last)
   all_type_is_somewhere(after, a, b, last)
   last_can_finish(after, a, b, last)
-  prove after.bench(a) == before.bench(a) and after.bench(b) == before.bench(b)
-  prove every c: Character { after.in_case(c) == before.in_case(c) + before.held(last, c) }
 }

@@ -45,6 +45,45 @@ test "it's no jam if the pages can be finished only against the order of turns" 
   expect shop.pick(:you, :moon) == :set
 }
 
+test "a sale moves one piece, which the seller needs again and can't buy back" {
+  var shop = shop_with([[:king, :sky], [:king, :pine]])
+  _ = shop.pick(:seokchan, :king)
+  expect shop.buy(:you, Sale { character: :king, seller: :seokchan }) == :set
+  expect shop.held(:you, :king) == 1 and shop.lacks(:seokchan, :king) == 1 and shop.case.size == 10
+  expect shop.sales(:seokchan).is_empty()
+
+  // Printing puts the king back on sale, and the next page has a purchase of its own.
+  _ = shop.pick(:you, :sky)
+  _ = shop.pick(:seokchan, :king)
+  shop.open_page(:you, page_of([:king]))
+  expect shop.buy(:you, Sale { character: :king, seller: :seokchan }) == :printed(page_of([:king]))
+}
+
+test "a buyer's other piece of the same character is still for sale" {
+  var shop = shop_with([[:river, :river, :sky], [:river, :pine], [:river]])
+  _ = shop.pick(:you, :river)
+  _ = shop.pick(:seokchan, :river)
+  _ = shop.buy(:you, Sale { character: :river, seller: :seokchan })
+
+  yours = Sale { character: :river, seller: :you }
+  expect shop.sales(:daldam) == [yours]
+  _ = shop.buy(:daldam, yours)
+  expect shop.held(:you, :river) == 1 and shop.for_sale(:you, :river) == 0
+}
+
+test "a jam sends a bought piece back to the case, but doesn't give the purchase back" {
+  var shop = shop_with([[:king, :bell], [:king, :bell, :sky]])
+  _ = shop.pick(:seokchan, :king)
+  _ = shop.pick(:seokchan, :bell)
+  expect shop.buy(:you, Sale { character: :king, seller: :seokchan })
+    == :jammed(Jam { stuck: [:you, :seokchan], returned: [:king] })
+  expect shop.in_case(:king) == 1 and shop.sales(:you).is_empty()
+
+  // Nor does a second jam.
+  expect shop.pick(:you, :king) is :jammed(_)
+  expect shop.sales(:you).is_empty()
+}
+
 // The spec's words, done by hand: try each page first, taking its pieces from the case one by one.
 fn can_all_finish(case: [Character], open_pages: [OpenPage]) -> Bool {
   for at, open in open_pages {
