@@ -2,6 +2,7 @@
 import ./font { Character }
 import ./game { Game, Move, Refusal, book_pages }
 import ./ledger { fine }
+import ./view { name }
 
 pub type Command = play(Move) | look | ledger | help | quit
 
@@ -55,13 +56,23 @@ pub fn prompt(game: Game) -> Text {
   "Pick a piece: {choices}. {waiting}"
 }
 
-pub fn explain(refusal: Refusal) -> Text {
+pub fn explain(game: Game, refusal: Refusal) -> Text {
   match refusal {
     :has_page => "Finish your page before you claim another."
     :has_no_page => "You have no page yet."
     :not_on_offer => "No page on offer has that number."
     :not_needed(character) => "Your page has no empty place for a {character.name}."
     :not_in_case(character) => "The case has no {character.name} left."
-    :must_pick => "You waited last turn, so now you have to pick."
+    :must_pick if game.shop.sales(:you).is_empty() =>
+      "You waited last turn, so now you have to pick."
+    :must_pick => "You waited last turn, so now you have to pick or buy."
+    :has_bought => "You've already bought a piece for this page."
+    :enough_in_case(character) => "The case has enough {character.name} for your page."
+    :own_page => "You can't buy from yourself."
+    :not_held(character, seller) => "{name(seller)} holds no {character.name}."
+    :not_for_sale(character) =>
+      "A bought {character.name} isn't for sale until it has been back in the case."
+    :two_sellers(character) =>
+      "Seokchan and Daldam both have a {character.name} for sale. Name the seller."
   }
 }

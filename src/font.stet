@@ -1,13 +1,13 @@
 // The shop's whole supply of metal type.
 
-// `cast` is how many pieces of the character exist.
-pub table Character | hanja: Str | cast: Size {
-  sky               | "天"       | 3
-  river             | "江"       | 2
-  pine              | "松"       | 2
-  moon              | "月"       | 2
-  bell              | "鐘"       | 1
-  king              | "王"       | 1
+// `cast` is how many pieces of the character exist, and `price` is what one sells for, in coins.
+pub table Character | hanja: Str | cast: Size | price: Size {
+  sky               | "天"       | 3          | 1
+  river             | "江"       | 2          | 1
+  pine              | "松"       | 2          | 1
+  moon              | "月"       | 2          | 1
+  bell              | "鐘"       | 1          | 2
+  king              | "王"       | 1          | 2
 }
 
 pub fn Character.count_in(self, pieces: [Character]) -> Size {

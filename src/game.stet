@@ -4,7 +4,7 @@ import ./blocking
 import ./font { Character }
 import ./ledger { Ledger }
 import ./pages { Page }
-import ./shop { OpenPage, PieceResult, Printer, Shop, is_settled }
+import ./shop { OpenPage, PieceResult, Printer, Sale, Shop, is_settled }
 
 pub const book_pages = 12
 const pages_on_offer = 3
@@ -13,8 +13,9 @@ const pages_on_offer = 3
 // page short.
 const pages_needed = book_pages - 1 + 2 + pages_on_offer
 
-// `claim_page` holds a position among the offers, counted from 0.
-pub type Move = claim_page(Int) | pick(Character) | wait
+// `claim_page` holds a position among the offers, counted from 0. `buy` may leave out the seller if
+// only one has the character for sale.
+pub type Move = claim_page(Int) | pick(Character) | buy(Character, Printer?) | wait
 
 pub type Refusal =
   | has_page
@@ -23,13 +24,23 @@ pub type Refusal =
   | not_needed(Character)
   | not_in_case(Character)
   | must_pick
+  | has_bought
+  | enough_in_case(Character)
+  | own_page
+  | not_held(Character, Printer)
+  | not_for_sale(Character)
+  | two_sellers(Character)
 
-pub type Outcome = claimed(Page) | picked(Character, PieceResult) | waited
+pub type Outcome =
+  | claimed(Page)
+  | picked(Character, PieceResult)
+  | bought(Sale, PieceResult)
+  | waited
 
 // What came of the piece that the printer took, if they took one.
 pub spec fn Outcome.effect(self) -> PieceResult? {
   match self {
-    :picked(_, effect) => effect
+    :picked(_, effect) | :bought(_, effect) => effect
     :claimed(_) | :waited => none
   }
 }
@@ -107,10 +118,13 @@ pub fn Game.must_pick(self) -> Bool {
 }
 
 pub fn Game.refusal(self, move: Move) -> Refusal? {
-  // These moves are allowed, and no others. A pick is allowed even if it would jam the shop.
+  // These moves are allowed, and no others. A pick or a purchase is allowed even if it would jam.
   claim (result is none) == match move {
     :claim_page(at) => not @shop.has_page(@turn) and 0 <= at < @offers().size
     :pick(c) => @shop.lacks(@turn, c) > 0 and @shop.in_case(c) > 0
+    :buy(character, some(seller)) => @shop.can_buy(@turn, Sale { character, seller })
+    :buy(character, none) => @shop.can_buy(@turn, Sale { character, seller: @turn.next() })
+      != @shop.can_buy(@turn, Sale { character, seller: @turn.next().next() })
     :wait => @shop.has_page(@turn) and not @must_pick()
   }
 
@@ -118,11 +132,36 @@ pub fn Game.refusal(self, move: Move) -> Refusal? {
   match move {
     :claim_page(_) if has_page => :has_page
     :claim_page(at) => if 0 <= at < @offers().size { none } else { :not_on_offer }
-    :pick(_) | :wait if not has_page => :has_no_page
-    :pick(character) if @shop.lacks(@turn, character) == 0 => :not_needed(character)
+    :pick(_) | :buy(_, _) | :wait if not has_page => :has_no_page
+    :pick(character) | :buy(character, _) if @shop.lacks(@turn, character) == 0 =>
+      :not_needed(character)
     :pick(character) => if @shop.in_case(character) > 0 { none } else { :not_in_case(character) }
+    :buy(character, named) => @refusal_to_sell(character, named)
     :wait => if @must_pick() { :must_pick } else { none }
   }
+}
+
+fn Game.refusal_to_sell(self, character: Character, named: Printer?) -> Refusal? {
+  if @shop.has_bought(@turn) { return :has_bought }
+  if @shop.lacks(@turn, character) <= @shop.in_case(character) { return :enough_in_case(character) }
+
+  seller = sale_to(@shop, @turn, character, named).seller
+  if seller == @turn { return :own_page }
+  if named is not none and @shop.held(seller, character) == 0 {
+    return :not_held(character, seller)
+  }
+
+  if @shop.for_sale(seller, character) == 0 { return :not_for_sale(character) }
+
+  both_sell = [@turn.next(), @turn.next().next()].all(other => @shop.for_sale(other, character) > 0)
+  if named is none and both_sell { :two_sellers(character) } else { none }
+}
+
+// If no seller is named, it's whichever of the other two has the character for sale.
+fn sale_to(shop: Shop, buyer: Printer, character: Character, named: Printer?) -> Sale {
+  next = buyer.next()
+  seller = named else if shop.for_sale(next, character) > 0 { next } else { next.next() }
+  Sale { character, seller }
 }
 
 // Takes a turn, or fails with a Refusal.
@@ -153,10 +192,11 @@ pub fn Game.play(edit self, move: Move) -> Outcome {
     @has_passed[Int(old @turn)] == (move is :wait and (old self).has_pick())
   }
 
-  // The only move that jams the shop is an unsafe pick.
+  // The only move that jams the shop is an unsafe pick or an unsafe purchase.
   claim if succeeds {
     (result.effect() is some(:jammed(_)))
-      == (move is :pick(character) and not (old @shop).is_safe_pick(old @turn, character))
+      == ((move is :pick(character) and not (old @shop).is_safe_pick(old @turn, character))
+        or (result is :bought(sale, _) and not (old @shop).is_safe_purchase(old @turn, sale)))
   }
 
   // A wait moves nothing. A pick sets just that piece, and prints the page if it was the last.
@@ -168,7 +208,38 @@ pub fn Game.play(edit self, move: Move) -> Outcome {
       and is_settled(with_piece, @shop, old @turn, effect)
   }
 
-  // A printer is paid for printing and fined for jamming, and nothing else changes their purse.
+  // A purchase does the same, with a piece from the seller who was named, or else the only one.
+  claim if succeeds and move is :buy(character, named) {
+    result is :bought(sale, effect)
+      and sale.character == character
+      and (named is none or named == sale.seller)
+      and (old @shop).can_buy(old @turn, sale)
+      and is_settled((old @shop).with_piece_sold(old @turn, sale), @shop, old @turn, effect)
+  }
+
+  // The buyer pays the seller 1 coin, or 2 for king or bell, jam or no jam. Nothing else is trade.
+  claim if succeeds {
+    every printer: Printer {
+      gain = @ledger.account(printer).trade - (old @ledger).account(printer).trade
+      if result is :bought(sale, _) and (printer == old @turn or printer == sale.seller) {
+        price = if sale.character is :king | :bell { 2 } else { 1 }
+        gain == (if printer == sale.seller { price } else { -price })
+      } else {
+        gain == 0
+      }
+    }
+  }
+
+  // Only buying uses a printer's purchase, and only printing the page gives it back.
+  claim if succeeds {
+    every printer: Printer {
+      buys = printer == old @turn and move is :buy(_, _)
+      @shop.has_bought(printer)
+        == (@shop.has_page(printer) and (buys or (old @shop).has_bought(printer)))
+    }
+  }
+
+  // A printer is paid for printing and fined for jamming, and for nothing else.
   claim if succeeds {
     before = (old @ledger).account(old @turn)
     after = @ledger.account(old @turn)
@@ -208,12 +279,17 @@ pub fn Game.play(edit self, move: Move) -> Outcome {
     }
   }
 
-  // Nobody loses a coin, a page, a piece or a pass on another printer's turn.
-  claim every other: Printer {
-    if other != old @turn {
-      @ledger.account(other) == (old @ledger).account(other)
-        and @shop.bench(other) == (old @shop).bench(other)
-        and @has_passed[Int(other)] == (old @has_passed)[Int(other)]
+  // Nobody loses a coin, a page or a pass on another printer's turn, and only a seller a piece.
+  claim if succeeds {
+    every other: Printer {
+      before = (old @ledger).account(other)
+      sells = result is :bought(sale, _) and sale.seller == other
+      if other != old @turn {
+        @ledger.account(other) == ledger.Account { ..before, trade: @ledger.account(other).trade }
+          and @shop.bench(other)?.page == (old @shop).bench(other)?.page
+          and (sells or @shop.bench(other) == (old @shop).bench(other))
+          and @has_passed[Int(other)] == (old @has_passed)[Int(other)]
+      }
     }
   }
 
@@ -234,6 +310,13 @@ pub fn Game.play(edit self, move: Move) -> Outcome {
       effect = @shop.pick(printer, character)
       @ledger.record_result(printer, effect)
       :picked(character, effect)
+    }
+    :buy(character, named) => {
+      sale = sale_to(@shop, printer, character, named)
+      effect = @shop.buy(printer, sale)
+      @ledger.record_sale(printer, sale)
+      @ledger.record_result(printer, effect)
+      :bought(sale, effect)
     }
   }
 }

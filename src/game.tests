@@ -9,7 +9,7 @@ test "a claimed page is replaced from the manuscript" {
 
 test "a printer with no page has to claim one that's on offer" {
   var game = Game.shuffled(1)
-  expect game.play(each(Move.wait, Move.pick(:sky))) fails :has_no_page
+  expect game.play(each(Move.wait, Move.pick(:sky), Move.buy(:sky, none))) fails :has_no_page
   expect game.play(:claim_page(each(-1, 3))) fails :not_on_offer
 }
 
@@ -62,9 +62,63 @@ test "waiting at an empty case doesn't use up the pass" {
   expect game.ledger.times_blocked(:you, :seokchan) == 2
 }
 
+test "a purchase is refused for its own reason" {
+  var game = game_with(
+    [[:river, :king, :sky, :moon], [:river, :king, :pine], [:river, :king]],
+    [:pick(:sky), :pick(:river), :pick(:river), :wait, :pick(:king), :wait],
+  )
+  expect game.play(:buy(:pine, none)) fails :not_needed(:pine)
+  expect game.play(:buy(:moon, none)) fails :enough_in_case(:moon)
+  expect game.play(:buy(:river, none)) fails :two_sellers(:river)
+  expect game.play(:buy(:river, :you)) fails :own_page
+  expect game.play(:buy(:king, :daldam)) fails :not_held(:king, :daldam)
+
+  expect game.play(:buy(:river, :daldam)) is :bought(_, :set)
+  _ = game.play(:wait)
+  expect game.play(:buy(:river, :you)) fails :not_for_sale(:river)
+
+  // Both of the others hold a river, but only one has it for sale.
+  expect game.play(:buy(:river, none)) is :bought(Sale { seller: :seokchan, .. }, _)
+  expect game.play(:buy(:king, none)) fails :has_bought
+}
+
+test "a printer who can't wait again may buy, and may then wait" {
+  var game = game_with(
+    [[:king, :sky], [:king, :pine, :pine], [:river, :river, :moon]],
+    [:wait, :pick(:king), :pick(:river)],
+  )
+  expect game.play(:wait) fails :must_pick
+  expect game.play(:buy(:king, none)) is :bought(_, :set)
+  expect game.play(:buy(:king, none)) fails :not_for_sale(:king)
+
+  for move in [Move.pick(:pine), :pick(:river)] { _ = game.play(move) }
+  expect game.has_pick() and game.play(:wait) == :waited
+}
+
+test "having something to buy doesn't forbid a wait, or make it a pass" {
+  var game = game_with(
+    [[:king, :sky, :sky], [:king], [:pine, :pine, :moon]],
+    [:pick(:king), :wait, :pick(:pine), :pick(:sky)],
+  )
+  expect game.refusal(:buy(:king, none)) is none and game.play(:wait) == :waited
+
+  for move in [Move.pick(:pine), :pick(:sky)] { _ = game.play(move) }
+  expect game.has_pick() and game.play(:wait) == :waited
+}
+
+test "a purchase that prints is paid for, and its turn still counts as blocked" {
+  game = game_with([[:king, :sky], [:king], [:pine]], [:pick(:king), :buy(:king, none)])
+  expect game.ledger.account(:you) == ledger.Account { trade: 2 }
+  expect game.ledger.account(:seokchan)
+    == ledger.Account { pages: 1, earned: 2, trade: -2, blocked_by: [1, 0, 0] }
+}
+
 test "in any game there's a legal move, and somebody to blame for a blocked turn" (seed: Int) {
   var moves: List<Move> = [:wait, :claim_page(0), :claim_page(1), :claim_page(2)]
-  for character in Character.all { moves.push(:pick(character)) }
+  for character in Character.all {
+    moves.push(:pick(character))
+    for seller in Printer.all { moves.push(:buy(character, seller)) }
+  }
 
   var game = Game.shuffled(seed), rng = random.stream(seed, 1)
   for _ in 0..300 {

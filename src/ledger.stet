@@ -1,21 +1,30 @@
-// The record of pages, fines and who blocked whom.
+// The record of pages, sales, fines and who blocked whom.
 import ./pages { Page }
-import ./shop { PieceResult, Printer }
+import ./shop { PieceResult, Printer, Sale }
 
 pub const fine = 3
 
-// `blocked_by` counts the turns that each printer, by seat, left this one with no safe pick.
-pub data Account { pages: Int = 0, earned: Int = 0, jams: Int = 0, blocked_by: [Int; 3] = [0; 3] }
+// `trade` is the coins from sales, less those spent. `blocked_by` counts the turns that each
+// printer, by seat, left this one with no safe pick.
+pub data Account {
+  pages: Int = 0,
+  earned: Int = 0,
+  trade: Int = 0,
+  jams: Int = 0,
+  blocked_by: [Int; 3] = [0; 3],
+}
 
 pub type Ledger { accounts: [Account; 3] }
+  // Trade makes no coins and loses none.
+  claim @account(:you).trade + @account(:seokchan).trade + @account(:daldam).trade == 0
 
-// What a printer has earned, less 3 coins for each jam.
-pub spec fn purse(account: Account) -> Int { account.earned - 3 * account.jams }
+// What a printer has made by printing and by trade, less 3 coins for each jam.
+pub spec fn purse(account: Account) -> Int { account.earned + account.trade - 3 * account.jams }
 
 pub fn Account.coins(self) -> Int {
   claim result == purse(self)
 
-  @earned - @jams * fine
+  @earned + @trade - @jams * fine
 }
 
 pub fn Ledger.new() -> Ledger { Ledger { accounts: [Account {}; 3] } }
@@ -29,6 +38,11 @@ pub fn Ledger.record_page(edit self, printer: Printer, page: Page) {
 }
 
 pub fn Ledger.record_jam(edit self, printer: Printer) { @accounts[Int(printer)].jams += 1 }
+
+pub fn Ledger.record_sale(edit self, buyer: Printer, sale: Sale) {
+  @accounts[Int(buyer)].trade -= sale.character.price
+  @accounts[Int(sale.seller)].trade += sale.character.price
+}
 
 pub fn Ledger.record_result(edit self, printer: Printer, effect: PieceResult) {
   match effect {

@@ -61,7 +61,7 @@ fn players_turn(edit game: Game, edit input: io.Reader) -> Bool {
       some(:quit) => return false
       some(:play(move)) => {
         outcome = game.play(move) catch refusal {
-          Console.print(command.explain(refusal))
+          Console.print(command.explain(game, refusal))
           continue
         }
 

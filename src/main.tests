@@ -17,10 +17,10 @@ test "leaving, by quit or the end of input, prints the ledger" with scenarios {
   expect transcript(each("", "quit\n1\n")).ends_with("""
     Claim a page, 1 to 3.
 
-    Ledger    Pages  Earned  Jams  Coins  Blocked
-    You           0       0     0      0  nobody
-    Seokchan      0       0     0      0  nobody
-    Daldam        0       0     0      0  nobody
+    Ledger    Pages  Earned  Trade  Jams  Coins  Blocked
+    You           0       0      0     0      0  nobody
+    Seokchan      0       0      0     0      0  nobody
+    Daldam        0       0      0     0      0  nobody
     You leave the book unfinished.\n
     """)
 }
@@ -50,7 +50,7 @@ test "each refusal gives its own reason, and a pick gives the pass back" with sc
   expect printed.contains("""
     The case has no king left.
     Pick a piece: sky, river, pine, moon. You can't wait again.
-    You waited last turn, so now you have to pick.
+    You waited last turn, so now you have to pick or buy.
     Pick a piece: sky, river, pine, moon. You can't wait again.
     You pick a sky.
     """)
@@ -84,10 +84,10 @@ test "holding the king stalls the rivals until the page is printed" with scenari
 
 test "a player who always grabs the rarest piece jams, and loses" with scenarios {
   expect transcript("1\nk\nb\nm\np\nr\ns\n".repeat(100)).ends_with("""
-    Ledger    Pages  Earned  Jams  Coins  Blocked
-    You           4      19     1     16  Seokchan for 1 turn, Daldam for 1 turn
-    Seokchan      4      24     0     24  You for 2 turns, Daldam for 4 turns
-    Daldam        4      24     0     24  You for 2 turns, Seokchan for 1 turn
+    Ledger    Pages  Earned  Trade  Jams  Coins  Blocked
+    You           4      19      0     1     16  Seokchan for 1 turn, Daldam for 1 turn
+    Seokchan      4      24      0     0     24  You for 2 turns, Daldam for 4 turns
+    Daldam        4      24      0     0     24  You for 2 turns, Seokchan for 1 turn
     The book is finished. Seokchan and Daldam tie with 24 coins each.\n
     """)
 }

@@ -3,7 +3,7 @@ import ./blocking
 import ./font { Character }
 import ./game { Outcome }
 import ./ledger { Ledger, fine }
-import ./shop { PieceResult, Printer, Shop }
+import ./shop { PieceResult, Printer, Sale, Shop }
 import ./view { labels, name }
 
 // "You pick" or "Daldam picks".
@@ -13,6 +13,15 @@ fn does(printer: Printer, verb: Str) -> Text {
 
 fn coins(amount: Int) -> Text { amount.with_noun("coin", "coins") }
 
+fn whom(printer: Printer) -> Str {
+  if printer == :you { "you" } else { name(printer) }
+}
+
+// "river from Seokchan for 1 coin".
+pub fn terms(sale: Sale) -> Text {
+  "{sale.character.name} from {whom(sale.seller)} for {coins(sale.character.price)}"
+}
+
 // `before` is the shop as the turn began.
 pub fn turn(before: Shop, printer: Printer, outcome: Outcome) -> Text {
   match outcome {
@@ -21,6 +30,10 @@ pub fn turn(before: Shop, printer: Printer, outcome: Outcome) -> Text {
     :picked(character, effect) => {
       after = before.with_piece_set(printer, character)
       "{picking(before, printer, character)}.{printing_or_jam(after, printer, effect)}"
+    }
+    :bought(sale, effect) => {
+      after = before.with_piece_sold(printer, sale)
+      "{does(printer, "buy")} {terms(sale)}.{printing_or_jam(after, printer, effect)}"
     }
   }
 }
@@ -89,8 +102,7 @@ fn stuck_lines(shop: Shop, printer: Printer, stuck: [Printer]) -> Text {
 
 fn need_line(printer: Printer, needed: [Character], holders: [Printer]) -> Text {
   if needed.is_empty() { return "" }
-  whom = holders.map(holder => if holder == :you { "you" } else { name(holder) }).join(" or ")
-  "  {does(printer, "need")} {names(needed)} from {whom}.\n"
+  "  {does(printer, "need")} {names(needed)} from {holders.map(holder => whom(holder)).join(" or ")}.\n"
 }
 
 pub fn ending(ledger: Ledger) -> Text {

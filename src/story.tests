@@ -38,6 +38,21 @@ test "a jam says who was waiting for whom" {
     """
 }
 
+test "a purchase is followed by any printing or jam" {
+  expect told(
+    [[:king, :bell, :sky], [:king, :bell], [:bell]],
+    [:pick(:king), :wait, :wait, :pick(:bell), :buy(:king, none), :buy(:bell, none)],
+  )
+    .ends_with("""
+      Seokchan buys king from you for 2 coins. JAM! No order of finishing the pages works.
+        You need king from Seokchan.
+        Seokchan needs bell from you.
+        Daldam needs bell from you.
+        Seokchan pays a fine of 3 coins. Back to the case: king.
+      Daldam buys bell from you for 2 coins. "A Test" is printed, for 2 coins: 鐘
+      """)
+}
+
 test "the ending names the winner, or those who tie" {
   var books = Ledger.new()
   books.record_page(:daldam, page_of([:sky]))
@@ -98,6 +113,13 @@ test "a jam names just the type that a stuck printer can't do without, and who h
     printer = Printer.all[rng.below(3)]
     if not shop.has_page(printer) {
       shop.open_page(printer, pages.manuscript[rng.below(pages.manuscript.size)])
+    }
+
+    for sale in shop.sales(printer) {
+      var after = copy shop
+      :jammed(jam) = after.buy(printer, sale) else continue
+      report = turn(shop, printer, :bought(sale, :jammed(jam)))
+      check_report(report, shop.with_piece_sold(printer, sale), jam.stuck)
     }
 
     character = rng.choice(Character.all.filter(c => shop.can_pick(printer, c))) else continue

@@ -58,20 +58,21 @@ pub fn board(game: Game) -> Text {
 }
 
 pub fn ledger_table(ledger: Ledger) -> Text {
-  var rows: List<List<Text>> = [["Ledger", "Pages", "Earned", "Jams", "Coins", "Blocked"]]
+  var rows: List<List<Text>> = [["Ledger", "Pages", "Earned", "Trade", "Jams", "Coins", "Blocked"]]
   for printer in Printer.all {
     account = ledger.account(printer)
     rows.push([
       name(printer),
       "{account.pages}",
       "{account.earned}",
+      "{account.trade}",
       "{account.jams}",
       "{account.coins()}",
       victims(ledger, printer),
     ])
   }
 
-  unicode.format_table(rows, [:left, :right, :right, :right, :right]).trim_end()
+  unicode.format_table(rows, [:left, :right, :right, :right, :right, :right]).trim_end()
 }
 
 fn victims(ledger: Ledger, holder: Printer) -> Text {

@@ -29,9 +29,9 @@ test "the ledger shows pages, fines and who blocked whom" {
     [:pick(:king), :wait, :pick(:pine), :pick(:sky), :pick(:bell)],
   )
   expect ledger_table(game.ledger) == """
-    Ledger    Pages  Earned  Jams  Coins  Blocked
-    You           0       0     0      0  Seokchan for 2 turns
-    Seokchan      0       0     1     -3  nobody
-    Daldam        1       1     0      1  nobody
+    Ledger    Pages  Earned  Trade  Jams  Coins  Blocked
+    You           0       0      0     0      0  Seokchan for 2 turns
+    Seokchan      0       0      0     1     -3  nobody
+    Daldam        1       1      0     0      1  nobody
     """
 }

@@ -34,7 +34,7 @@ fn pick_or_wait(edit real: Game, edit model: Position, edit rng: random.Rng) {
       expect effect == :jammed
       expect Printer.all.all(printer => jam.stuck.has(printer) == stuck[Int(printer)])
     }
-    :claimed(_) => panic("no page was claimed")
+    :claimed(_) | :bought(_, _) => panic("the move was a pick or a wait")
   }
 }
 
