@@ -2,6 +2,8 @@
 import ./font { Character }
 import ./game { Game, Move, Refusal, book_pages }
 import ./ledger { fine }
+import ./shop { Printer }
+import ./story
 import ./view { name }
 
 pub type Command = play(Move) | look | ledger | help | quit
@@ -19,9 +21,17 @@ pub const help = """
   you've jammed the shop: you pay {fine} coins and return your type. You may wait
   instead, but not twice running while the case has a piece that you need.
 
-    claim 2, or 2          claim a page that's on offer
-    pick moon, moon or m   pick a piece
-    wait, or w             let the turn go
+  Once for each page, you may spend a turn buying a piece that's in brackets
+  from another's page, and rivals may buy from yours. It costs 1 coin, or 2 for
+  king or bell, even if that means debt. The seller can't refuse. A purchase
+  prints or jams as a pick does, and a jam gives back neither it nor the price.
+  A bought piece isn't for sale until it has been back in the case.
+
+    claim 2, or 2                       claim a page that's on offer
+    pick moon, moon or m                pick a piece
+    buy river from daldam, or buy r d   buy a piece
+    buy river, or buy r                 the same, if there's only one seller
+    wait, or w                          let the turn go
     look, ledger, help, quit
   """
 
@@ -35,6 +45,9 @@ pub fn parse(line: Str) -> Command? {
     ["wait" | "w"] => :play(:wait)
     ["claim", number] => :play(try parse_claim(number))
     ["pick", label] => :play(try parse_pick(label))
+    ["buy", label] => :play(:buy(try parse_character(label), none))
+    ["buy", label, seller] | ["buy", label, "from", seller] =>
+      :play(:buy(try parse_character(label), try parse_printer(seller)))
     [word] => :play(try (parse_claim(word) else parse_pick(word)))
     else => none
   }
@@ -45,15 +58,28 @@ fn parse_claim(word: Str) -> Move? {
   :claim_page(number - 1)
 }
 
-fn parse_pick(word: Str) -> Move? {
-  :pick(try Character.all.first_where(c => word == c.name or word == c.name.first_bytes(1)))
+fn parse_pick(word: Str) -> Move? { :pick(try parse_character(word)) }
+
+fn parse_character(word: Str) -> Character? {
+  Character.all.first_where(character => stands_for(word, character.name))
 }
+
+fn parse_printer(word: Str) -> Printer? {
+  Printer.all.first_where(printer => stands_for(word, printer.name))
+}
+
+fn stands_for(word: Str, label: Str) -> Bool { word == label or word == label.first_bytes(1) }
 
 pub fn prompt(game: Game) -> Text {
   if not game.shop.has_page(:you) { return "Claim a page, 1 to {game.offers().size}." }
+  purchases = game.shop.sales(:you).map(sale => "\nOr buy {story.terms(sale)}.").join("")
+  if not game.has_pick() {
+    return "The case has nothing for you. You may wait.{purchases}"
+  }
+
   choices = Character.all.filter(c => game.shop.can_pick(:you, c)).map(c => c.name).join(", ")
   waiting = if game.must_pick() { "You can't wait again." } else { "Or wait." }
-  "Pick a piece: {choices}. {waiting}"
+  "Pick a piece: {choices}. {waiting}{purchases}"
 }
 
 pub fn explain(game: Game, refusal: Refusal) -> Text {

@@ -8,6 +8,18 @@ test "each character can be picked by its label or its first letter" {
 
 test "offers are numbered from 1" { expect parse(each("claim 2", "2")) == :play(:claim_page(1)) }
 
+test "a purchase may use initials, and leave out `from` or the seller" {
+  line = each("buy river from daldam", "BUY River Daldam", "buy r d", "buy r from d")
+  expect parse(line) == :play(:buy(:river, :daldam))
+  expect parse("buy s s") == :play(:buy(:sky, :seokchan))
+  expect parse("buy b") == :play(:buy(:bell, none))
+}
+
+test "a mistyped seller isn't taken as one that was left out" {
+  expect parse(each("buy", "buy d", "buy river from", "buy river dalda", "buy r to d", "b r d"))
+    is none
+}
+
 test "anything else is no command" {
   expect parse(each("pick", "pick 1", "claim sky", "sky moon", "月", "-9223372036854775808"))
     is none
@@ -19,5 +31,10 @@ test "the prompt lists unsafe picks too, and says when the pass is used up" {
   texts: List<List<Character>> = [[:king, :bell, :sky], [:king, :bell], [:pine]]
   expect prompt(game_with(texts, [])) == "Pick a piece: sky, bell, king. Or wait."
   expect prompt(game_with(texts, [:wait, :pick(:king), :wait]))
-    == "Pick a piece: sky, bell. You can't wait again."
+    == "Pick a piece: sky, bell. You can't wait again.\nOr buy king from Seokchan for 2 coins."
+}
+
+test "a refused wait suggests buying only if there's something to buy" {
+  game = game_with([[:king, :sky], [:king, :bell], [:pine]], [:wait, :pick(:bell), :wait])
+  expect explain(game, :must_pick) == "You waited last turn, so now you have to pick."
 }

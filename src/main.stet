@@ -44,7 +44,7 @@ fn players_turn(edit game: Game, edit input: io.Reader) -> Bool {
   }
 
   before = game.shop
-  if before.has_page(:you) and not game.has_pick() {
+  if before.has_page(:you) and not game.has_pick() and before.sales(:you).is_empty() {
     Console.print(story.turn(before, :you, game.play(:wait)))
     return true
   }

@@ -13,6 +13,10 @@ fn transcript(input: Str, seed: Int = 3) -> Text {
   printed
 }
 
+fn text_after(printed: Str, marker: Str) -> Text {
+  printed.cut_text(marker).1 else panic("the transcript has the marker")
+}
+
 test "leaving, by quit or the end of input, prints the ledger" with scenarios {
   expect transcript(each("", "quit\n1\n")).ends_with("""
     Claim a page, 1 to 3.
@@ -50,11 +54,17 @@ test "each refusal gives its own reason, and a pick gives the pass back" with sc
   expect printed.contains("""
     The case has no king left.
     Pick a piece: sky, river, pine, moon. You can't wait again.
+    Or buy king from Seokchan for 2 coins.
     You waited last turn, so now you have to pick or buy.
     Pick a piece: sky, river, pine, moon. You can't wait again.
+    Or buy king from Seokchan for 2 coins.
     You pick a sky.
     """)
-  expect printed.contains("Pick a piece: river, pine, moon. Or wait.\nYou wait, though")
+  expect printed.contains("""
+    Pick a piece: river, pine, moon. Or wait.
+    Or buy king from Seokchan for 2 coins.
+    You wait, though
+    """)
 }
 
 test "the README's opening leads to the board that it shows" with scenarios {
@@ -83,7 +93,9 @@ test "holding the king stalls the rivals until the page is printed" with scenari
 }
 
 test "a player who always grabs the rarest piece jams, and loses" with scenarios {
-  expect transcript("1\nk\nb\nm\np\nr\ns\n".repeat(100)).ends_with("""
+  // They wait only once every pick has been refused.
+  moves = "1\nk\nb\nm\np\nr\ns\n".repeat(30) + "w\n"
+  expect transcript(moves.repeat(10)).ends_with("""
     Ledger    Pages  Earned  Trade  Jams  Coins  Blocked
     You           4      19      0     1     16  Seokchan for 1 turn, Daldam for 1 turn
     Seokchan      4      24      0     0     24  You for 2 turns, Daldam for 4 turns
@@ -92,8 +104,27 @@ test "a player who always grabs the rarest piece jams, and loses" with scenarios
     """)
 }
 
-test "a player with nothing to pick waits without being asked" with scenarios {
-  expect transcript("2\nsky\npine\n").contains("You wait, blocked. Seokchan holds bell.")
+test "a player with nothing to pick is asked if there's something to buy, and may wait"
+    with scenarios {
+  expect transcript("2\nsky\npine\nwait\n").contains("""
+    The case has nothing for you. You may wait.
+    Or buy bell from Seokchan for 2 coins.
+    You wait, blocked. Seokchan holds bell.
+    """)
+}
+
+test "a player with nothing to pick and nothing to buy waits without being asked" with scenarios {
+  printed = transcript("1\nmoon\nbuy river\nbuy r s\n", seed: 309)
+  expect printed.contains("""
+    The case has nothing for you. You may wait.
+    Or buy river from Seokchan for 1 coin.
+    Or buy river from Daldam for 1 coin.
+    Seokchan and Daldam both have a river for sale. Name the seller.
+    """)
+
+  rest = text_after(printed, "You buy river from Seokchan for 1 coin.\n")
+  expect rest.count("You wait, blocked.") == 4 and rest.count("Coins:") == 1
+  expect rest.contains("== 1 of 12 pages printed. Coins: You -1, Seokchan 1, Daldam 7 ==")
 }
 
 // These moves once had the three printers jam each other in turn for ever, with nothing printed.
@@ -120,5 +151,16 @@ test "a jam doesn't ask two printers for a piece that either could supply" with 
       Seokchan needs pine from you.
       Daldam needs river from Seokchan.
       Daldam pays a fine
+    """)
+}
+
+test "a player who can't wait again buys their way out of a fine" with scenarios {
+  printed = transcript("1\nriver\nwait\nbuy moon\nbuy river\n", seed: 28)
+  expect printed.contains("""
+    The case has enough moon for your page.
+    Pick a piece: moon. You can't wait again.
+    Or buy river from Seokchan for 1 coin.
+    You buy river from Seokchan for 1 coin.
+    Seokchan picks the only king.
     """)
 }

@@ -3,7 +3,12 @@
 set -e
 
 # Whole games, by a player who tries every move in turn.
-for _ in $(seq 200); do printf '1\nking\nbell\nmoon\npine\nriver\nsky\n'; done > moves
+for _ in $(seq 200); do
+  for piece in king bell moon pine river sky; do
+    printf '%s\n' "$piece" "buy $piece from seokchan" "buy $piece from daldam"
+  done
+  printf '1\nwait\n'
+done > moves
 for seed in $(seq 20) -9223372036854775808; do
   "$PROGRAM" --seed="$seed" < moves > out
   tail -n 1 out | grep -q '^The book is finished'
