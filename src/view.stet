@@ -3,7 +3,7 @@ import unicode
 import ./font { Character }
 import ./game { Game, book_pages }
 import ./ledger { Ledger }
-import ./shop { Printer, Shop }
+import ./shop { OpenPage, Printer, Shop }
 
 pub table name(printer: Printer) -> Str {
   :you      => "You"
@@ -31,10 +31,24 @@ fn needs(shop: Shop, needed: fn(Character) -> Int) -> Text {
   words.join(" ")
 }
 
+// The labels of a page's pieces, with a star on the one that was bought.
+fn holdings(open: OpenPage) -> Text {
+  listed = labels(open.pieces)
+  :held(bought) = open.purchase else return listed
+  (before, some(after)) = listed.cut_text(bought.name) else panic("a bought piece is in its page")
+  "{before}{bought.name}*{after}"
+}
+
+fn purchases_used(shop: Shop) -> Text {
+  buyers = Printer.all.filter(printer => shop.has_bought(printer))
+  if buyers.is_empty() { return "" }
+  "\nPurchase used: {buyers.map(name).join(", ")}. A bought piece* isn't for sale."
+}
+
 fn bench_row(shop: Shop, printer: Printer) -> List<Text> {
   open = shop.bench(printer) else return [name(printer), "-"]
   lacking = needs(shop, character => shop.lacks(printer, character))
-  [name(printer), open.page.title, "{open.page.pay()}", labels(open.pieces), lacking]
+  [name(printer), open.page.title, "{open.page.pay()}", holdings(open), lacking]
 }
 
 // The pages on offer are listed only when the player has to choose one.
@@ -54,7 +68,7 @@ pub fn board(game: Game) -> Text {
     "== {game.ledger.pages_printed()} of {book_pages} pages printed. Coins: {purses.join(", ")} ==",
     unicode.format_table(rows, [:left, :left, :right]).trim_end(),
     "In the case: {labels(game.shop.case)}",
-  ].join("\n")
+  ].join("\n") + purchases_used(game.shop)
 }
 
 pub fn ledger_table(ledger: Ledger) -> Text {

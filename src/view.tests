@@ -13,6 +13,22 @@ test "the board brackets the pieces that the case can't supply" {
     """
 }
 
+test "the board stars just the bought piece, and names a buyer even after their jam" {
+  game = game_with(
+    [[:river, :river, :sky], [:river, :pine], [:river, :river]],
+    [:pick(:river), :pick(:river), :wait, :buy(:river, none), :pick(:pine), :buy(:river, none)],
+  )
+  expect board(game) == """
+    == 0 of 12 pages printed. Coins: You 0, Seokchan 1, Daldam -4 ==
+              Page    Pays  Holds   Needs
+    You       A Test     3  river*  sky river
+    Seokchan  A Test     2  pine    river
+    Daldam    A Test     2  -       river (river)
+    In the case: sky sky sky river pine moon moon bell king
+    Purchase used: You, Daldam. A bought piece* isn't for sale.
+    """
+}
+
 test "a player with no page sees the offers" {
   game = game_with([[:sky], [:bell, :king], [:pine]], [:pick(:sky), :pick(:bell), :wait])
   expect board(game).contains("""
