@@ -110,3 +110,62 @@ pub fn Position.play(edit self, pick: Int?) -> Effect {
   @held[seat] = no_type
   :printed
 }
+
+pub type Action = wait | pick(Int) | buy(c: Int, seller: Int)
+
+// A position, and all else that purchases depend on. Picks and waits depend only on the position,
+// which games_end.stet relies on.
+pub data Market {
+  position: Position = Position {},
+  has_bought: [Bool; 3] = [false; 3],
+  bought: [Counts; 3] = [no_type; 3],
+  coins: [Int; 3] = [0; 3],
+}
+
+// What each character sells for, which is also what it adds to a page's pay.
+const worth = [1, 1, 1, 1, 2, 2]
+
+pub fn Market.can_buy(self, c: Int, seller: Int) -> Bool {
+  buyer = @position.turn
+  if seller == buyer or @has_bought[buyer] { return false }
+  @position.in_case(c) < @position.lacks[buyer][c]
+    and @position.held[seller][c] > @bought[seller][c]
+}
+
+// A purchase is modeled as the seller putting the piece back in the case, and the buyer picking it.
+pub fn Position.without_piece(self, seat: Int, c: Int) -> Position {
+  var after = self
+  after.held[seat][c] -= 1
+  after.lacks[seat][c] += 1
+  after
+}
+
+pub fn Market.rivals_action(self) -> Action {
+  if @position.rivals_pick() is some(c) { :pick(c) } else { :wait }
+}
+
+pub fn Market.play(edit self, action: Action) -> Effect {
+  seat = @position.turn
+  pay = characters.sum(c => worth[c] * Int(@position.held[seat][c] + @position.lacks[seat][c]))
+  effect = match action {
+    :wait => @position.play(none)
+    :pick(c) => @position.play(c)
+    :buy(c, seller) => {
+      @has_bought[seat] = true
+      @bought[seat][c] += 1
+      @coins[seat] -= worth[c]
+      @coins[seller] += worth[c]
+      @position = @position.without_piece(seller, c)
+      @position.play(c)
+    }
+  }
+
+  if effect is :printed | :jammed { @bought[seat] = no_type }
+  if effect == :jammed { @coins[seat] -= 3 }
+  if effect == :printed {
+    @coins[seat] += pay
+    @has_bought[seat] = false
+  }
+
+  effect
+}

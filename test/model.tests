@@ -1,57 +1,88 @@
 import random
 import /src/game { Game, Move }
 import /src/rival
-import /src/shop { Printer }
+import /src/shop { PieceResult, Printer }
 
-fn move_of(pick: Int?) -> Move {
-  if pick is some(c) { :pick(Character.all[c]) } else { :wait }
+fn move_of(action: Action) -> Move {
+  match action {
+    :wait => :wait
+    :pick(c) => :pick(Character.all[c])
+    :buy(c, seller) => :buy(Character.all[c], Printer.all[seller])
+  }
+}
+
+// Lists what the model allows, and checks that the game allows the same.
+fn legal_actions(real: Game, market: Market) -> List<Action> {
+  model = market.position
+  var legal = List<Action>()
+  if model.may_wait() { legal.push(:wait) }
+  expect (real.refusal(:wait) is none) == model.may_wait()
+  for c in characters {
+    if model.can_pick(model.turn, c) { legal.push(:pick(c)) }
+    expect (real.refusal(move_of(:pick(c))) is none) == model.can_pick(model.turn, c)
+
+    for seller in 0..3 {
+      if market.can_buy(c, seller) { legal.push(:buy(c, seller)) }
+      expect (real.refusal(move_of(:buy(c, seller))) is none) == market.can_buy(c, seller)
+    }
+
+    sellers = [0, 1, 2].count(seller => market.can_buy(c, seller))
+    expect (real.refusal(:buy(Character.all[c], none)) is none) == (sellers == 1)
+  }
+
+  legal
 }
 
 // Checks what the printer may do and what a rival would do, and then makes a random legal move.
-fn pick_or_wait(edit real: Game, edit model: Position, edit rng: random.Rng) {
-  var legal = List<Int?>()
-  if model.may_wait() { legal.push(none) }
-  expect (real.refusal(:wait) is none) == model.may_wait()
-  for c in characters {
-    if model.can_pick(model.turn, c) { legal.push(c) }
-    expect (real.refusal(move_of(c)) is none) == model.can_pick(model.turn, c)
-  }
-
+fn random_move(edit real: Game, edit market: Market, edit rng: random.Rng) {
+  legal = legal_actions(real, market)
   var as_rival = copy real, as_model = copy real
   _ = rival.take_turn(edit as_rival)
-  _ = as_model.play(move_of(model.rivals_pick()))
+  _ = as_model.play(move_of(market.rivals_action()))
   expect as_rival == as_model
 
-  pick = legal[rng.below(legal.size)]
-  before = model
-  effect = model.play(pick)
-  match real.play(move_of(pick)) {
+  action = legal[rng.below(legal.size)]
+  before = market.position
+  effect = market.play(action)
+  match real.play(move_of(action)) {
     :waited => expect effect == :waited
-    :picked(_, :set) => expect effect == :set
-    :picked(_, :printed(_)) => expect effect == :printed
-    :picked(character, :jammed(jam)) => {
-      stuck = before.with_piece(before.turn, Int(character)).stuck_seats()
-      expect effect == :jammed
+    :picked(character, got) => check_effect(got, effect, before, Int(character))
+    :bought(sale, got) => {
+      c = Int(sale.character)
+      check_effect(got, effect, before.without_piece(Int(sale.seller), c), c)
+    }
+    :claimed(_) => panic("no page was claimed")
+  }
+}
+
+fn check_effect(got: PieceResult, expected: Effect, before: Position, c: Int) {
+  match got {
+    :set => expect expected == :set
+    :printed(_) => expect expected == :printed
+    :jammed(jam) => {
+      stuck = before.with_piece(before.turn, c).stuck_seats()
+      expect expected == :jammed
       expect Printer.all.all(printer => jam.stuck.has(printer) == stuck[Int(printer)])
     }
-    :claimed(_) | :bought(_, _) => panic("the move was a pick or a wait")
   }
 }
 
 test "the game and its rivals agree with the model, in random play" (seed: Int) {
-  var real = Game.shuffled(seed), model = Position {}, rng = random.stream(seed, 1)
+  var real = Game.shuffled(seed), market = Market {}, rng = random.stream(seed, 1)
   for _ in 0..300 {
     if real.is_over() { break }
-    if model.lacks[model.turn] == no_type {
+    if market.position.lacks[market.position.turn] == no_type {
       at = rng.below(3)
-      model.claim_page(counts_of(real.offers()[at].text))
+      market.position.claim_page(counts_of(real.offers()[at].text))
       _ = real.play(:claim_page(at))
     } else {
-      pick_or_wait(edit real, edit model, edit rng)
+      random_move(edit real, edit market, edit rng)
     }
 
+    model = market.position
     expect Int(real.turn) == model.turn
     for seat, printer in Printer.all {
+      expect real.ledger.account(printer).coins() == market.coins[seat]
       for c, character in Character.all {
         expect real.shop.held(printer, character) == Int(model.held[seat][c])
         expect real.shop.lacks(printer, character) == Int(model.lacks[seat][c])
