@@ -7,6 +7,7 @@ import ./blocking
 import ./command
 import ./game { Game, Refusal }
 import ./rival
+import ./shop { Sale }
 import ./story
 import ./view
 
@@ -24,10 +25,23 @@ claim before Game.play(game, move) {
   }
 }
 
-// However it reaches the game, a rival's move never jams the shop if they could have waited.
+// However it reaches the game, a rival's move never jams the shop if they could have waited or
+// bought safely.
 claim before Game.play(game, move) {
   if game.turn != :you and move is :pick(character) {
-    game.shop.is_safe_pick(game.turn, character) or game.must_pick()
+    game.shop.is_safe_pick(game.turn, character)
+      or (game.must_pick() and every sale: Sale { not game.shop.is_safe_purchase(game.turn, sale) })
+  }
+}
+
+// A rival's purchase never jams, and is made only if it prints their page or they can't wait again.
+claim before Game.play(game, move) {
+  if game.turn != :you and move is :buy(character, named) {
+    named is some(seller)
+      and game.shop.is_safe_purchase(game.turn, Sale { character, seller })
+      and (game.must_pick()
+        or not game.shop.with_piece_sold(game.turn, Sale { character, seller })
+          .needs_type(game.turn))
   }
 }
 

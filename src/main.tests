@@ -85,11 +85,11 @@ test "look, ledger and help print again, and don't cost the turn" with scenarios
   expect printed.count(heading) == 2 and not printed.contains("Seokchan claims")
 }
 
-test "holding the king stalls the rivals until the page is printed" with scenarios {
+test "holding the king prints the page, while a stalled rival buys its last piece" with scenarios {
   printed = transcript("claim 1\npick king\nmoon\np\nr\ns\n")
-  expect printed.contains(`You pick the last sky. "Five Peaks" is printed, for 6 coins: 天月松江王`)
-  expect printed.contains("Daldam waits, blocked. Seokchan holds bell.")
-  expect printed.contains("== 1 of 12 pages printed. Coins: You 6, Seokchan 0, Daldam 0 ==")
+  expect printed.contains(`You pick a sky. "Five Peaks" is printed, for 6 coins: 天月松江王`)
+  expect printed.contains(`Daldam buys bell from Seokchan for 2 coins. "The Evening Bell" is`)
+  expect printed.contains("== 2 of 12 pages printed. Coins: You 6, Seokchan 2, Daldam 2 ==")
 }
 
 test "a player who always grabs the rarest piece jams, and loses" with scenarios {
@@ -97,10 +97,10 @@ test "a player who always grabs the rarest piece jams, and loses" with scenarios
   moves = "1\nk\nb\nm\np\nr\ns\n".repeat(30) + "w\n"
   expect transcript(moves.repeat(10)).ends_with("""
     Ledger    Pages  Earned  Trade  Jams  Coins  Blocked
-    You           4      19      0     1     16  Seokchan for 1 turn, Daldam for 1 turn
-    Seokchan      4      24      0     0     24  You for 2 turns, Daldam for 4 turns
-    Daldam        4      24      0     0     24  You for 2 turns, Seokchan for 1 turn
-    The book is finished. Seokchan and Daldam tie with 24 coins each.\n
+    You           3      13      0     5     -2  nobody
+    Seokchan      4      25      2     0     27  You for 4 turns, Daldam for 1 turn
+    Daldam        5      29     -2     0     27  You for 4 turns
+    The book is finished. Seokchan and Daldam tie with 27 coins each.\n
     """)
 }
 
@@ -124,6 +124,7 @@ test "a player with nothing to pick and nothing to buy waits without being asked
 
   rest = text_after(printed, "You buy river from Seokchan for 1 coin.\n")
   expect rest.count("You wait, blocked.") == 4 and rest.count("Coins:") == 1
+  expect rest.contains("Seokchan waits, blocked. You hold river. Daldam holds river and bell.")
   expect rest.contains("== 1 of 12 pages printed. Coins: You -1, Seokchan 1, Daldam 7 ==")
 }
 
@@ -145,12 +146,12 @@ test "a jam doesn't name type that a printer who can finish will give back" with
 
 // The player's page has one river, and each rival holds one.
 test "a jam doesn't ask two printers for a piece that either could supply" with scenarios {
-  expect transcript("3\npine\nmoon\n", seed: 33).contains("""
-    Daldam picks the last river. JAM! No order of finishing the pages works.
+  expect transcript("3\npine\nmoon\n", seed: 321).contains("""
+    You pick a moon. JAM! No order of finishing the pages works.
       You need river from Seokchan or Daldam.
-      Seokchan needs pine from you.
+      Seokchan needs moon from you.
       Daldam needs river from Seokchan.
-      Daldam pays a fine
+      You pay a fine
     """)
 }
 

@@ -3,16 +3,18 @@ import ./blocking
 import ./font { Character }
 import ./game { Game, Move, Outcome }
 import ./pages { Page }
-import ./shop { Printer, Shop }
+import ./shop { Printer, Sale, Shop }
 
 // Plays for the printer whose turn it is.
 pub fn take_turn(edit game: Game) -> Outcome {
   proved require not game.is_over()
 
-  // A rival never causes a jam when it has a safe pick, or when it could have waited.
+  // A rival never causes a jam when it has a safe pick or a safe purchase, or could have waited.
   claim succeeds
   claim if succeeds and result.effect() is some(:jammed(_)) {
-    not blocking.has_safe_pick(old game.shop, old game.turn) and (old game).must_pick()
+    not blocking.has_safe_pick(old game.shop, old game.turn)
+      and (old game).must_pick()
+      and every sale: Sale { not (old game.shop).is_safe_purchase(old game.turn, sale) }
   }
 
   // It takes a safe pick whenever it has one.
@@ -34,8 +36,11 @@ pub fn choose_move(game: Game) -> Move {
   claim game.refusal(result) is none
   claim if blocking.has_safe_pick(game.shop, game.turn) {
     result is :pick(character) and game.shop.is_safe_pick(game.turn, character)
+  } else if result is :buy(character, named) {
+    named is some(seller) and is_worth_buying(game, Sale { character, seller })
   } else {
     (result is :pick(_)) == game.must_pick()
+      and every sale: Sale { not is_worth_buying(game, sale) }
   }
 
   shop = game.shop
@@ -46,10 +51,31 @@ pub fn choose_move(game: Game) -> Move {
   }
 
   if tightest_safe_pick(shop, printer) is some(character) { return :pick(character) }
+  if best_purchase(game) is some(sale) { return :buy(sale.character, sale.seller) }
   if not game.must_pick() { return :wait }
 
   forced = Character.all.first_where(character => shop.can_pick(printer, character))
   :pick(forced else panic("a printer who must pick has a pick"))
+}
+
+// A rival with no safe pick buys only to print its page or to escape a fine.
+fn is_worth_buying(game: Game, sale: Sale) -> Bool {
+  game.shop.is_safe_purchase(game.turn, sale)
+    and (game.must_pick() or not game.shop.with_piece_sold(game.turn, sale).needs_type(game.turn))
+}
+
+// From the poorer seller, then from the one whose turn comes sooner, and then in the font's order.
+fn best_purchase(game: Game) -> Sale? {
+  claim if result is some(best) {
+    is_worth_buying(game, best)
+  } else {
+    every sale: Sale { not is_worth_buying(game, sale) }
+  }
+
+  game.shop.sales(game.turn).filter(sale => is_worth_buying(game, sale)).min_by(sale => {
+    comes_later = sale.seller != game.turn.next()
+    (game.ledger.account(sale.seller).coins(), comes_later, Int(sale.character))
+  })
 }
 
 // Coins per turn: one turn to claim the page, one for each piece, and a guess of two for each

@@ -1,9 +1,13 @@
 // Searches the model for a way to play for ever, with any three of the manuscript's pages open.
 //
-// Pages run out, so an endless game repeats a position without claiming or printing one. Only a jam
-// undoes a pick, so some printer jams on the way round. If the player does, a rival has a safe pick
-// before the player's next turn, and has to jam to undo that. So it's enough to start from each
-// position in which a rival is forced to jam.
+// Pages run out, and each has one purchase, so an endless game repeats a position without claiming,
+// printing or buying. Being able to buy changes neither the player's other moves nor those of a
+// rival who doesn't buy, so the search needs only picks and waits. It covers every way to share out
+// the type, and so whatever the purchases have left.
+//
+// Only a jam then undoes a pick, so some printer jams on the way round. If the player does, a rival
+// has a safe pick before the player's next turn, and has to jam to undo that. So it's enough to
+// start from each position in which a rival is forced to jam.
 import parallel
 import /src/pages { manuscript }
 import ./model { Position, characters, counts_of }

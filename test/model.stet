@@ -140,7 +140,28 @@ pub fn Position.without_piece(self, seat: Int, c: Int) -> Position {
   after
 }
 
+fn Market.rivals_purchase(self) -> Action? {
+  buyer = @position.turn
+  if characters.any(c => @position.is_safe(buyer, c)) { return none }
+
+  var sellers = [(buyer + 1) % 3, (buyer + 2) % 3]
+  if @coins[sellers[1]] < @coins[sellers[0]] { sellers.reverse() }
+  for seller in sellers {
+    for c in characters {
+      if not @can_buy(c, seller) { continue }
+      var trial = self
+      effect = trial.play(:buy(c, seller))
+      if effect == :printed or (effect == :set and not @position.may_wait()) {
+        return :buy(c, seller)
+      }
+    }
+  }
+
+  none
+}
+
 pub fn Market.rivals_action(self) -> Action {
+  if @rivals_purchase() is some(purchase) { return purchase }
   if @position.rivals_pick() is some(c) { :pick(c) } else { :wait }
 }
 
