@@ -159,6 +159,13 @@ fn Game.refusal_to_sell(self, character: Character, named: Printer?) -> Refusal?
 
 // If no seller is named, it's whichever of the other two has the character for sale.
 fn sale_to(shop: Shop, buyer: Printer, character: Character, named: Printer?) -> Sale {
+  claim result.character == character and (named is none or named == result.seller)
+  claim if named is none
+      and (shop.can_buy(buyer, Sale { character, seller: buyer.next() })
+        or shop.can_buy(buyer, Sale { character, seller: buyer.next().next() })) {
+    shop.can_buy(buyer, result)
+  }
+
   next = buyer.next()
   seller = named else if shop.for_sale(next, character) > 0 { next } else { next.next() }
   Sale { character, seller }
@@ -236,6 +243,13 @@ pub fn Game.play(edit self, move: Move) -> Outcome {
       buys = printer == old @turn and move is :buy(_, _)
       @shop.has_bought(printer)
         == (@shop.has_page(printer) and (buys or (old @shop).has_bought(printer)))
+    }
+  }
+
+  // Nobody else can take a bought piece from its buyer.
+  claim every other: Printer {
+    if other != old @turn and (old @shop).purchase(other) is :held(c) {
+      @shop.purchase(other) == :held(c) and @shop.held(other, c) > 0
     }
   }
 

@@ -21,10 +21,11 @@ pub type Ledger { accounts: [Account; 3] }
 // What a printer has made by printing and by trade, less 3 coins for each jam.
 pub spec fn purse(account: Account) -> Int { account.earned + account.trade - 3 * account.jams }
 
-pub fn Account.coins(self) -> Int {
+// This is wider than the counts, so that a rival can compare purses with no risk of overflow.
+pub fn Account.coins(self) -> i128 {
   claim result == purse(self)
 
-  @earned + @trade - @jams * fine
+  i128(@earned) + @trade - i128(@jams) * fine
 }
 
 pub fn Ledger.new() -> Ledger { Ledger { accounts: [Account {}; 3] } }
@@ -40,6 +41,14 @@ pub fn Ledger.record_page(edit self, printer: Printer, page: Page) {
 pub fn Ledger.record_jam(edit self, printer: Printer) { @accounts[Int(printer)].jams += 1 }
 
 pub fn Ledger.record_sale(edit self, buyer: Printer, sale: Sale) {
+  claim every printer: Printer {
+    before = (old self).account(printer)
+    paid = if printer == buyer { sale.character.price } else { 0 }
+    received = if printer == sale.seller { sale.character.price } else { 0 }
+    @account(printer).trade == before.trade + received - paid
+      and @account(printer) == Account { ..before, trade: @account(printer).trade }
+  }
+
   @accounts[Int(buyer)].trade -= sale.character.price
   @accounts[Int(sale.seller)].trade += sale.character.price
 }

@@ -3,11 +3,9 @@
 // Reads the player's commands a line at a time, and plays the two rivals in between.
 import cli
 import io
-import ./blocking
 import ./command
 import ./game { Game, Refusal }
 import ./rival
-import ./shop { Sale }
 import ./story
 import ./view
 
@@ -18,32 +16,8 @@ data Options {
 
 Options is cli.Cli
 
-// However a rival's move reaches the game, it's a safe pick whenever there is one.
-claim before Game.play(game, move) {
-  if game.turn != :you and blocking.has_safe_pick(game.shop, game.turn) {
-    move is :pick(character) and game.shop.is_safe_pick(game.turn, character)
-  }
-}
-
-// However it reaches the game, a rival's move never jams the shop if they could have waited or
-// bought safely.
-claim before Game.play(game, move) {
-  if game.turn != :you and move is :pick(character) {
-    game.shop.is_safe_pick(game.turn, character)
-      or (game.must_pick() and every sale: Sale { not game.shop.is_safe_purchase(game.turn, sale) })
-  }
-}
-
-// A rival's purchase never jams, and is made only if it prints their page or they can't wait again.
-claim before Game.play(game, move) {
-  if game.turn != :you and move is :buy(character, named) {
-    named is some(seller)
-      and game.shop.is_safe_purchase(game.turn, Sale { character, seller })
-      and (game.must_pick()
-        or not game.shop.with_piece_sold(game.turn, Sale { character, seller })
-          .needs_type(game.turn))
-  }
-}
+// However a rival's move reaches the game, it follows the rivals' rules.
+claim before Game.play(game, move) { game.turn == :you or rival.follows_the_rules(game, move) }
 
 fn print_board(game: Game) { Console.print("\n{view.board(game)}") }
 

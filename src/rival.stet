@@ -23,6 +23,11 @@ pub fn take_turn(edit game: Game) -> Outcome {
       and (old game.shop).is_safe_pick(old game.turn, character)
   }
 
+  // It buys only if that prints its page or it can't wait again, and never into a jam.
+  claim if succeeds and result is :bought(_, effect) {
+    effect is :printed(_) or (effect is :set and (old game).must_pick())
+  }
+
   // It plays one turn, and only its own.
   claim game.turn == (old game.turn).next()
   claim Game.play.calls.size == 1
@@ -30,18 +35,31 @@ pub fn take_turn(edit game: Game) -> Outcome {
   game.play(choose_move(game))
 }
 
+// A safe pick whenever there is one. Failing that, a safe purchase if it prints the page or the
+// rival can't wait again. A pick that jams comes last, with no wait and no safe purchase left.
+pub spec fn follows_the_rules(game: Game, move: Move) -> Bool {
+  opaque
+  shop = game.shop
+  if blocking.has_safe_pick(shop, game.turn) {
+    move is :pick(character) and shop.is_safe_pick(game.turn, character)
+  } else if move is :buy(character, named) {
+    named is some(seller)
+      and shop.is_safe_purchase(game.turn, Sale { character, seller })
+      and (game.must_pick() or shop.is_last_piece(game.turn, character))
+  } else {
+    (move is :pick(_)) == game.must_pick() and every sale: Sale {
+      if game.must_pick() or shop.is_last_piece(game.turn, sale.character) {
+        not shop.is_safe_purchase(game.turn, sale)
+      }
+    }
+  }
+}
+
 pub fn choose_move(game: Game) -> Move {
   proved require not game.is_over()
   claim never panics
   claim game.refusal(result) is none
-  claim if blocking.has_safe_pick(game.shop, game.turn) {
-    result is :pick(character) and game.shop.is_safe_pick(game.turn, character)
-  } else if result is :buy(character, named) {
-    named is some(seller) and is_worth_buying(game, Sale { character, seller })
-  } else {
-    (result is :pick(_)) == game.must_pick()
-      and every sale: Sale { not is_worth_buying(game, sale) }
-  }
+  claim follows_the_rules(game, result)
 
   shop = game.shop
   printer = game.turn
@@ -50,7 +68,10 @@ pub fn choose_move(game: Game) -> Move {
     return :claim_page(best else panic("the manuscript outlasts the book"))
   }
 
-  if tightest_safe_pick(shop, printer) is some(character) { return :pick(character) }
+  if blocking.has_safe_pick(shop, printer) {
+    return :pick(tightest_safe_pick(shop, printer) else panic("there's a safe pick"))
+  }
+
   if best_purchase(game) is some(sale) { return :buy(sale.character, sale.seller) }
   if not game.must_pick() { return :wait }
 
@@ -61,7 +82,7 @@ pub fn choose_move(game: Game) -> Move {
 // A rival with no safe pick buys only to print its page or to escape a fine.
 fn is_worth_buying(game: Game, sale: Sale) -> Bool {
   game.shop.is_safe_purchase(game.turn, sale)
-    and (game.must_pick() or not game.shop.with_piece_sold(game.turn, sale).needs_type(game.turn))
+    and (game.must_pick() or game.shop.is_last_piece(game.turn, sale.character))
 }
 
 // From the poorer seller, then from the one whose turn comes sooner, and then in the font's order.

@@ -71,6 +71,11 @@ pub fn Shop.needs_type(self, printer: Printer) -> Bool {
   Character.all.any(character => @lacks(printer, character) > 0)
 }
 
+// Whether one piece of this character is all that the printer's page still needs.
+pub fn Shop.is_last_piece(self, printer: Printer, character: Character) -> Bool {
+  Character.all.all(c => @lacks(printer, c) == (if c == character { 1 } else { 0 }))
+}
+
 pub fn Shop.can_pick(self, printer: Printer, character: Character) -> Bool {
   @lacks(printer, character) > 0 and @in_case(character) > 0
 }
@@ -85,6 +90,16 @@ pub fn Shop.for_sale(self, printer: Printer, character: Character) -> Int {
 }
 
 pub fn Shop.can_buy(self, buyer: Printer, sale: Sale) -> Bool {
+  // It takes an unused purchase, a piece in brackets, and another page's piece that wasn't bought.
+  spec c = sale.character
+  claim result
+    == (sale.seller != buyer
+      and @bench(buyer) is some(own)
+      and own.purchase is :unused
+      and c.count_in(own.pieces) + c.count_in(@case) < c.count_in(own.page.text)
+      and @bench(sale.seller) is some(theirs)
+      and c.count_in(theirs.pieces) >= (if theirs.purchase == :held(c) { 2 } else { 1 }))
+
   not @has_bought(buyer)
     and @lacks(buyer, sale.character) > @in_case(sale.character)
     and sale.seller != buyer
@@ -236,6 +251,9 @@ pub fn Shop.open_page(edit self, printer: Printer, take page: Page) {
 pub fn Shop.pick(edit self, printer: Printer, character: Character) -> PieceResult {
   proved require @can_pick(printer, character)
   claim is_settled((old self).with_piece_set(printer, character), self, printer, result)
+  claim every anyone: Printer {
+    @has_bought(anyone) == (@has_page(anyone) and (old self).has_bought(anyone))
+  }
 
   // Returning the culprit's type is always enough to clear a jam.
   claim if (old self).some_order_works() { @some_order_works() }
@@ -253,6 +271,20 @@ pub fn Shop.pick(edit self, printer: Printer, character: Character) -> PieceResu
 pub fn Shop.buy(edit self, buyer: Printer, sale: Sale) -> PieceResult {
   proved require @can_buy(buyer, sale)
   claim is_settled((old self).with_piece_sold(buyer, sale), self, buyer, result)
+  claim every anyone: Printer {
+    @has_bought(anyone)
+      == (@has_page(anyone) and (anyone == buyer or (old self).has_bought(anyone)))
+  }
+
+  claim every anyone: Printer {
+    @has_page(anyone)
+      == ((old self).has_page(anyone) and not (anyone == buyer and result is :printed(_)))
+  }
+
+  // Every page that stays open still needs type, if it did before.
+  claim every anyone: Printer {
+    if (old self).needs_type(anyone) and @has_page(anyone) { @needs_type(anyone) }
+  }
 
   // Returning the buyer's type is enough to clear a jam, though the seller is now a piece short.
   claim if (old self).some_order_works() { @some_order_works() }

@@ -107,7 +107,7 @@ fn need_line(printer: Printer, needed: [Character], holders: [Printer]) -> Text 
 
 pub fn ending(ledger: Ledger) -> Text {
   winners = ledger.leaders()
-  purse = coins(ledger.account(winners[0]).coins())
+  purse = coins(Int(ledger.account(winners[0]).coins()))
   if winners is [winner] {
     return "The book is finished. {does(winner, "win")} with {purse}."
   }
