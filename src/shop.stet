@@ -242,7 +242,6 @@ pub fn Shop.open_page(edit self, printer: Printer, take page: Page) {
   claim if (old self).some_order_works() { @some_order_works() }
 
   @benches[Int(printer)] = OpenPage { page }
-  prove @lacks(printer, (old page).text[0]) > 0
   proof an_empty_page_jams_nobody(old self, self, printer)
 }
 
@@ -371,8 +370,6 @@ pub proof fn last_can_finish(shop: Shop, first: Printer, second: Printer, last: 
   claim every c: Character {
     shop.lacks(last, c) <= shop.in_case(c) + shop.held(first, c) + shop.held(second, c)
   }
-
-  prove every c: Character { shop.lacks(last, c) + shop.held(last, c) <= c.cast }
 }
 
 proof fn all_type_is_somewhere(shop: Shop, first: Printer, second: Printer, third: Printer) {
@@ -402,6 +399,5 @@ proof fn can_go_last(before: Shop, after: Shop, a: Printer, b: Printer, last: Pr
   }
 
   all_type_is_somewhere(before, a, b, last)
-  all_type_is_somewhere(after, a, b, last)
   last_can_finish(after, a, b, last)
 }
