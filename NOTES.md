@@ -1,9 +1,7 @@
 # Notes
 
 ## Open questions
-- **Does a purchase that's still to be made count as a way to finish?** It's taken that it doesn't, as
-  in the ticket's third case. So a jam is declared even if a stuck printer could have bought their
-  way out, and the culprit is fined.
+None.
 
 ## Rules that must always hold
 1. Every piece of type is in the case or in exactly one page.
@@ -32,6 +30,8 @@
 - A rival with no safe pick buys if that prints its page or it can't wait again, but never where that
   jams. It chooses the seller with fewer coins, then the one whose turn comes sooner after its own,
   and then the first of sky, river, pine, moon, bell and king.
+- Purchases that are still to be made don't count as a way to finish, so a jam is declared even if a
+  stuck printer could have bought their way out.
 - A fine can leave a printer in debt.
 - A player with nothing to pick and nothing to buy waits without being asked. One whose only
   purchases would jam is still asked.

@@ -8,8 +8,8 @@ the three of you are setting a book from one case of eleven pieces of metal type
     tmp/main --seed 3    # the same pages each time
 
 ## How to play
-On your turn, claim a page (`claim 1`), pick one piece for it (`pick king`) or `wait`. You can also
-type `look`, `ledger`, `help` or `quit`. With `--seed 3`, those first two commands lead here:
+On your turn, claim a page (`claim 1`), pick one piece for it (`pick king`), buy one or `wait`. You
+can also type `look`, `ledger`, `help` or `quit`. With `--seed 3`, those first two commands lead here:
 
     == 0 of 12 pages printed. Coins: You 0, Seokchan 0, Daldam 0 ==
               Page               Pays  Holds  Needs
@@ -28,15 +28,37 @@ king. That's no jam, since the pages can be finished with yours first.
   enough, you can force a rival to jam, and they can do the same to you.
 - Whoever is richest when 12 pages are printed wins.
 
+## Buying
+Once for each page that you claim, you may spend your turn buying a piece that's in brackets from
+another printer's page. Type `buy river from daldam`, or `buy r d`, or just `buy river` if only one
+printer has it for sale. The prompt lists every purchase that you may make, safe or not.
+
+- You pay the seller 1 coin, or 2 for king or bell, even if that means debt. They can't refuse, and
+  need the piece again. The ledger's Trade column is coins from sales, less coins spent.
+- A purchase prints or jams as a pick does. After a jam the bought piece goes back to the case with
+  the rest, the seller keeps the price, and you can't buy again for that page.
+- A bought piece isn't for sale until it has been back in the case. The board shows it as `river*`,
+  and says who has used their purchase.
+- If you can't wait again you may buy instead, and then wait next turn. Having something to buy never
+  stops you from waiting.
+- Rivals buy too, but only with no safe pick, to print a page or when they can't wait again. They
+  never buy into a jam, and they prefer the poorer seller.
+
 ## What's proved
 - Every piece of type is in the case or in exactly one page.
-- A jam is declared exactly when a pick leaves no order of finishing the open pages.
+- A jam is declared exactly when a pick or a purchase leaves no order of finishing the open pages.
 - Whoever jams pays 3 coins, returns all of their type and keeps their page. A page's last piece
   prints it, and its printer is credited and paid a coin for each piece, and one more for each king
-  or bell. Nothing else changes a purse or takes type from a page.
+  or bell. Nothing else but a sale changes a purse or takes type from a page.
+- A sale moves just one piece from the seller to the buyer, and 1 coin the other way, or 2 for king or
+  bell. So Trade always adds up to 0.
+- A printer may buy exactly when they haven't bought for this page, the case has too few of the
+  character for it, and the seller holds one that wasn't bought. A jam doesn't give the purchase back,
+  and nobody can take a bought piece from its buyer.
 - No turn begins in a jammed shop, and while a page is open, somebody has a safe pick.
-- Every move that the program makes for a rival is a safe pick, if it has one. A rival jams only
-  when it has none and may not wait.
+- Every move that the program makes for a rival is a safe pick, if it has one. With none, it buys
+  exactly when a safe purchase would print its page, or it has one and may not wait. A rival jams only
+  when it has no safe pick and no safe purchase, and may not wait.
 - A printer with a page may pick any piece that it needs and the case has. They're refused a wait
   exactly when there's such a piece, and they waited on their last turn with one there too.
 - Each move passes the turn on, from you to Seokchan to Daldam. A refused move changes nothing.
@@ -53,14 +75,16 @@ what's printed matches the state.
 ## What's only tested
 - Reading commands, and all that's printed, including who is named as the winner, and who is said to
   need what from whom in a jam.
-- That a seed repeats its deal, which page and which safe pick a rival prefers, and when the player
-  waits unasked.
+- That a seed repeats its deal, which page, safe pick and purchase a rival prefers, and when the
+  player waits unasked.
 - That games end, however the player moves. test/games_end.stet searches a model of the game for a
   way to play for ever, with every three of the manuscript's pages and every way to share the type
-  among them. That the real game and its rivals agree with the model is tested in random play. The
-  result holds only for these pages, this font and this preference of the rivals, so it's searched
-  again by `stet test --scripts`.
+  among them. It tries only picks and waits, since an endless game would run out of purchases. That
+  the real game and its rivals agree with the model, purchases included, is tested in random play.
+  The result holds only for these pages, this font and this preference of the rivals, so it's
+  searched again by `stet test --scripts`.
 
 ## What's checked at run time
 That a page needs no more of a character than the font has, that a game starts with at least 16
-pages, that a piece is moved only from the case to a page that needs it, and that no count overflows.
+pages, that a piece is moved only to a page that needs it, from the case or by an allowed sale, and
+that no count overflows.
