@@ -110,9 +110,12 @@ pub fn Shop.can_buy(self, buyer: Printer, sale: Sale) -> Bool {
 pub fn Shop.sales(self, buyer: Printer) -> List<Sale> {
   claim every sale: Sale { result.has(sale) == @can_buy(buyer, sale) }
 
-  Character.all
-    .flat_map(character => Printer.all.map(seller => Sale { character, seller }))
-    .filter(sale => @can_buy(buyer, sale))
+  possible =
+    Character.all.flat_map(character => Printer.all.map(seller => Sale { character, seller }))
+
+  // No purchase is left out before the filter.
+  prove every sale: Sale { possible.has(sale) }
+  possible.filter(sale => @can_buy(buyer, sale))
 }
 
 // Whether the pages can be finished in this order, each from the case and the type that the earlier
@@ -362,6 +365,13 @@ spec fn only_gave_back(before: Shop, after: Shop, printer: Printer) -> Bool {
     other == printer
       or (given_back >= 0 and after.lacks(other, c) == before.lacks(other, c) + given_back)
   }
+}
+
+// A purchase finishes the buyer's page exactly when `is_last_piece` says that it will.
+pub proof fn the_last_piece_finishes_a_page(shop: Shop, buyer: Printer, sale: Sale) {
+  require shop.can_buy(buyer, sale)
+  claim shop.is_last_piece(buyer, sale.character)
+    == not shop.with_piece_sold(buyer, sale).needs_type(buyer)
 }
 
 // Whoever goes last has all of the shop's type to draw on.
