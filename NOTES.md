@@ -1,30 +1,39 @@
 # Notes
 
 ## Open questions
-None.
+- **What if a swap jams the shop?** The ticket doesn't say, but the pieces that move over can leave no
+  order of finishing. Rules 2, 3 and 6 are kept, so it's a jam like any other: there's no warning, and
+  the player pays the fine, returns their type and keeps the new page, with the swap used. The
+  alternative is to refuse such a swap.
 
 ## Rules that must always hold
 1. Every piece of type is in the case or in exactly one page.
 2. A jam is declared when no order of finishing all of the open pages works, and only then.
 3. Whoever jams the shop pays the fine and returns their type, a bought piece too. The jam costs
    nobody else anything, and a seller keeps the price.
-4. Type returns to the case only when its page is printed, or its holder jams the shop.
+4. Type returns to the case only when its page is printed, its holder jams the shop, or its holder
+   swaps to a page that has no place for it.
 5. A rival never causes a jam when it has a safe pick or a safe purchase.
 6. No turn begins in a jammed shop, and while a page is open, somebody has a safe pick.
 7. The ledger credits each page to its printer, and blames only a printer who held type that the
    blocked one was short of.
 8. A printer is refused a wait only for waiting twice running with a piece to pick.
-9. No page is claimed twice.
+9. No page is claimed twice, and a page that was given up in a swap never comes back.
 10. Whatever moves the player makes, the book gets finished. No rule enforces this. It rests on which
     safe pick the rivals prefer, so new pages or new rivals can break it.
 11. A sale moves just one piece and its price, so the ledger's Trade column adds up to 0.
-12. Nobody buys twice for one page, even after a jam.
+12. Nobody buys twice for one page, even after a jam. A swap neither uses the purchase nor gives it
+    back.
 13. A bought piece isn't sold again until it has been back in the case.
+14. There's at most one swap in a game, and it's the player's.
+15. A swap changes no rival's page, pieces or coins.
 
 ## Other rules
 - The player goes first.
-- A printer has one page at a time, and can't give it up, even after a jam. One with no page has to
-  spend their turn claiming one of the three on offer.
+- A printer has one page at a time, and can give it up only by the player's swap, even after a jam.
+  One with no page has to spend their turn claiming one of the three on offer.
+- A bare number is always a claim, and never a swap.
+- A swap's printing or jam is told on a line of its own, after any pieces that had no place.
 - Of its safe picks, a rival takes the character that's in shortest supply for the open pages, then
   the one that leaves the others the fewest safe picks, and then the one with fewest in the case.
 - A rival with no safe pick buys if that prints its page or it can't wait again, but never where that
@@ -33,12 +42,13 @@ None.
 - Purchases that are still to be made don't count as a way to finish, so a jam is declared even if a
   stuck printer could have bought their way out.
 - A fine can leave a printer in debt.
-- A player with nothing to pick and nothing to buy waits without being asked. One whose only
-  purchases would jam is still asked.
-- A wait with nothing to pick isn't a pass, even with something to buy, so the printer may still wait
-  on their next turn.
-- A turn that begins with no safe pick counts as blocked, whether it ends in a wait, a purchase or a
-  jam. It counts against each printer who holds type that the page is short of, bought or not.
+- A player who has swapped, and has nothing to pick and nothing to buy, waits without being asked. One
+  whose only purchases would jam is still asked.
+- A wait with nothing to pick isn't a pass, even with something to buy or a swap in hand, so the
+  printer may still wait on their next turn.
+- A turn that begins with no safe pick counts as blocked, whether it ends in a wait, a purchase, a
+  swap or a jam. It counts against each printer who holds type that the page is short of, bought or
+  not. For a swap, that's the old page.
 - A jam's report names only the type that each stuck printer can't do without, and not what a
   printer who can finish will give back. If either of two holders would do, it says "or".
 - Pages that are open when the book is finished pay nothing. Printers with equal coins tie.
