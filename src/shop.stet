@@ -13,11 +13,26 @@ pub fn Printer.next(self) -> Printer {
   }
 }
 
-// The one purchase that goes with each page. It's `returned` once a jam has sent the piece back.
+// The one purchase that goes with each page. It's `returned` once a jam or a swap has sent the
+// piece back.
 pub type Purchase = unused | held(Character) | returned
 
 // A page that has been claimed, and the pieces that are set in it so far.
 pub data OpenPage { page: Page, pieces: List<Character> = [], purchase: Purchase = :unused }
+
+// Another page, holding those of this one's pieces that it has a place for. Of two like pieces, a
+// bought one moves over first.
+pub fn OpenPage.moved_to(self, page: Page) -> OpenPage {
+  pieces =
+    Character.all.flat_map(c => List.filled(min(c.count_in(@pieces), c.count_in(page.text)), c))
+  loses_bought = @purchase is :held(bought) and bought.count_in(page.text) == 0
+  OpenPage { page, pieces, purchase: if loses_bought { :returned } else { @purchase } }
+}
+
+// The pieces that another page has no place for.
+pub fn OpenPage.left_out_of(self, page: Page) -> List<Character> {
+  Character.all.flat_map(c => List.filled(max(c.count_in(@pieces) - c.count_in(page.text), 0), c))
+}
 
 pub data Sale { character: Character, seller: Printer }
 
@@ -236,6 +251,16 @@ pub fn Shop.is_safe_purchase(self, buyer: Printer, sale: Sale) -> Bool {
   @can_buy(buyer, sale) and @with_piece_sold(buyer, sale).stuck_printers().is_empty()
 }
 
+// The shop just after the printer has given up their page for this one, before any printing or jam.
+pub fn Shop.with_page_swapped(self, printer: Printer, page: Page) -> Shop {
+  require @has_page(printer)
+
+  given_up = @bench(printer) else panic("a printer who swaps has a page")
+  var benches = copy @benches
+  benches[Int(printer)] = given_up.moved_to(page)
+  Shop { case: copy @case + given_up.left_out_of(page), benches }
+}
+
 pub fn Shop.open_page(edit self, printer: Printer, take page: Page) {
   require not @has_page(printer)
   claim @bench(printer) == OpenPage { page: old page } and @needs_type(printer)
@@ -300,7 +325,15 @@ pub fn Shop.buy(edit self, buyer: Printer, sale: Sale) -> PieceResult {
   effect
 }
 
-// Declares a jam or prints the page, if the piece that the printer has just set calls for either.
+// Moves the printer's type over to another page, which then prints or jams as after a pick.
+pub fn Shop.swap_page(edit self, printer: Printer, page: Page) -> PieceResult {
+  proved require @has_page(printer)
+
+  self = @with_page_swapped(printer, page)
+  @settle(printer)
+}
+
+// Declares a jam or prints the page, if the type that the printer has just set calls for either.
 fn Shop.settle(edit self, printer: Printer) -> PieceResult {
   claim is_settled(old self, self, printer, result)
   claim if result is not :jammed(_) { @some_order_works() }

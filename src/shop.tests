@@ -84,6 +84,51 @@ test "a jam sends a bought piece back to the case, but doesn't give the purchase
   expect shop.sales(:you).is_empty()
 }
 
+test "a swap moves over the pieces that have a place, and returns the rest" {
+  var shop = shop_with([[:sky, :sky, :king, :moon]])
+  for piece in [Character.sky, :sky, :king] { _ = shop.pick(:you, piece) }
+  expect shop.swap_page(:you, page_of([:pine, :sky])) == :set
+  expect shop.bench(:you) == OpenPage { page: page_of([:pine, :sky]), pieces: [:sky] }
+  expect shop.in_case(:sky) == 2 and shop.in_case(:king) == 1
+}
+
+test "a swap that completes the new page prints it" {
+  var shop = shop_with([[:sky, :king, :moon]])
+  for piece in [Character.sky, :king] { _ = shop.pick(:you, piece) }
+  expect shop.swap_page(:you, page_of([:king])) == :printed(page_of([:king]))
+  expect shop.case.size == 11 and not shop.has_page(:you)
+}
+
+test "a swap that leaves no order of finishing is a jam, and the new page stays" {
+  var shop = shop_with([[:king, :sky, :moon], [:king, :bell]])
+  for piece in [Character.king, :sky] { _ = shop.pick(:you, piece) }
+  _ = shop.pick(:seokchan, :bell)
+  expect shop.swap_page(:you, page_of([:bell, :king]))
+    == :jammed(Jam { stuck: [:you, :seokchan], returned: [:king] })
+  expect shop.bench(:you) == OpenPage { page: page_of([:bell, :king]) } and shop.case.size == 10
+}
+
+// The player holds both rivers, and bought one of them from Seokchan.
+fn shop_with_a_bought_river() -> Shop {
+  var shop = shop_with([[:river, :river, :sky], [:river, :pine]])
+  _ = shop.pick(:you, :river)
+  _ = shop.pick(:seokchan, :river)
+  _ = shop.buy(:you, Sale { character: :river, seller: :seokchan })
+  shop
+}
+
+test "of two like pieces, the bought one moves over, and still isn't for sale" {
+  var shop = shop_with_a_bought_river()
+  _ = shop.swap_page(:you, page_of([:river, :moon]))
+  expect shop.held(:you, :river) == 1 and shop.for_sale(:you, :river) == 0
+}
+
+test "a swap that returns the bought piece doesn't give the purchase back" {
+  var shop = shop_with_a_bought_river()
+  _ = shop.swap_page(:you, page_of([:moon]))
+  expect shop.in_case(:river) == 2 and shop.purchase(:you) == :returned
+}
+
 // The spec's words, done by hand: try each page first, taking its pieces from the case one by one.
 fn can_all_finish(case: [Character], open_pages: [OpenPage]) -> Bool {
   for at, open in open_pages {
