@@ -100,5 +100,7 @@ pub fn explain(game: Game, refusal: Refusal) -> Text {
       "A bought {character.name} isn't for sale until it has been back in the case."
     :two_sellers(character) =>
       "Seokchan and Daldam both have a {character.name} for sale. Name the seller."
+    :has_swapped => "You've already swapped a page in this game."
+    :not_the_player => "Rivals never swap."
   }
 }

@@ -9,13 +9,13 @@ import ./shop { OpenPage, PieceResult, Printer, Sale, Shop, is_settled }
 pub const book_pages = 12
 const pages_on_offer = 3
 
-// The last page to be claimed still comes from a full offer, with two others open and the book one
-// page short.
-const pages_needed = book_pages - 1 + 2 + pages_on_offer
+// The last page to be taken still comes from a full offer, with two others open, one given up in a
+// swap and the book one page short.
+const pages_needed = book_pages - 1 + 2 + 1 + pages_on_offer
 
-// `claim_page` holds a position among the offers, counted from 0. `buy` may leave out the seller if
-// only one has the character for sale.
-pub type Move = claim_page(Int) | pick(Character) | buy(Character, Printer?) | wait
+// `claim_page` and `swap_page` hold a position among the offers, counted from 0. `buy` may leave
+// out the seller if only one has the character for sale.
+pub type Move = claim_page(Int) | pick(Character) | buy(Character, Printer?) | swap_page(Int) | wait
 
 pub type Refusal =
   | has_page
@@ -30,17 +30,20 @@ pub type Refusal =
   | not_held(Character, Printer)
   | not_for_sale(Character)
   | two_sellers(Character)
+  | has_swapped
+  | not_the_player
 
 pub type Outcome =
   | claimed(Page)
   | picked(Character, PieceResult)
   | bought(Sale, PieceResult)
+  | swapped(Page, PieceResult)
   | waited
 
-// What came of the piece that the printer took, if they took one.
+// What came of the type that the printer took or moved over, if their move was of that kind.
 pub spec fn Outcome.effect(self) -> PieceResult? {
   match self {
-    :picked(_, effect) | :bought(_, effect) => effect
+    :picked(_, effect) | :bought(_, effect) | :swapped(_, effect) => effect
     :claimed(_) | :waited => none
   }
 }
@@ -52,6 +55,7 @@ pub type Game {
   pub readonly turn: Printer = :you,
   unclaimed: List<Page>,
   has_passed: [Bool; 3] = [false; 3],
+  has_swapped: Bool = false,
 }
   // No turn begins in a jammed shop, or with a finished page that hasn't been printed.
   claim @shop.some_order_works()
@@ -62,7 +66,8 @@ pub type Game {
   claim pages_credited(@ledger) <= book_pages
 
   // The manuscript outlasts the book.
-  claim @unclaimed.size + pages_open(@shop) + pages_credited(@ledger) >= pages_needed
+  claim @unclaimed.size + pages_open(@shop) + pages_credited(@ledger)
+    >= pages_needed - (if @has_swapped { 1 } else { 0 })
 
 spec fn pages_open(shop: Shop) -> Int { Printer.all.count(printer => shop.has_page(printer)) }
 
@@ -117,22 +122,29 @@ pub fn Game.must_pick(self) -> Bool {
   @has_passed[Int(@turn)] and @has_pick()
 }
 
+// Whether the player has a page, and may still swap it.
+pub fn Game.player_can_swap(self) -> Bool { @shop.has_page(:you) and not @has_swapped }
+
 pub fn Game.refusal(self, move: Move) -> Refusal? {
-  // These moves are allowed, and no others. A pick or a purchase is allowed even if it would jam.
+  // These moves are allowed, and no others. A move is allowed even if it would jam.
   claim (result is none) == match move {
     :claim_page(at) => not @shop.has_page(@turn) and 0 <= at < @offers().size
     :pick(c) => @shop.lacks(@turn, c) > 0 and @shop.in_case(c) > 0
     :buy(character, some(seller)) => @shop.can_buy(@turn, Sale { character, seller })
     :buy(character, none) => @shop.can_buy(@turn, Sale { character, seller: @turn.next() })
       != @shop.can_buy(@turn, Sale { character, seller: @turn.next().next() })
+    :swap_page(at) =>
+      @turn == :you and @shop.has_page(:you) and not @has_swapped and 0 <= at < @offers().size
     :wait => @shop.has_page(@turn) and not @must_pick()
   }
 
   has_page = @shop.has_page(@turn)
   match move {
     :claim_page(_) if has_page => :has_page
-    :claim_page(at) => if 0 <= at < @offers().size { none } else { :not_on_offer }
-    :pick(_) | :buy(_, _) | :wait if not has_page => :has_no_page
+    :pick(_) | :buy(_, _) | :swap_page(_) | :wait if not has_page => :has_no_page
+    :swap_page(_) if @turn != :you => :not_the_player
+    :swap_page(_) if @has_swapped => :has_swapped
+    :claim_page(at) | :swap_page(at) => if 0 <= at < @offers().size { none } else { :not_on_offer }
     :pick(character) | :buy(character, _) if @shop.lacks(@turn, character) == 0 =>
       :not_needed(character)
     :pick(character) => if @shop.in_case(character) > 0 { none } else { :not_in_case(character) }
@@ -331,6 +343,13 @@ pub fn Game.play(edit self, move: Move) -> Outcome {
       @ledger.record_sale(printer, sale)
       @ledger.record_result(printer, effect)
       :bought(sale, effect)
+    }
+    :swap_page(at) => {
+      page = @unclaimed.remove(at)
+      @has_swapped = true
+      effect = @shop.swap_page(printer, page)
+      @ledger.record_result(printer, effect)
+      :swapped(page, effect)
     }
   }
 }

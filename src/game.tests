@@ -113,8 +113,39 @@ test "a purchase that prints is paid for, and its turn still counts as blocked" 
     == ledger.Account { pages: 1, earned: 2, trade: -2, blocked_by: [1, 0, 0] }
 }
 
+test "a swap takes its page from the offers, and the old page doesn't join them" {
+  var game = game_with([[:king], [:pine], [:river]], [])
+  expect game.play(:swap_page(1)) == :swapped(pages.manuscript[1], :set)
+  expect game.unclaimed == pages.manuscript[..1] + pages.manuscript[2..]
+  expect game.ledger == Ledger.new()
+}
+
+test "a swap is refused for its own reason" {
+  expect Game.shuffled(1).refusal(:swap_page(0)) == :has_no_page
+
+  var game = game_with([[:king], [:pine], [:river]], [:wait])
+  for _ in 0..2 {
+    expect game.play(:swap_page(0)) fails :not_the_player
+    _ = game.play(:wait)
+  }
+
+  expect game.play(:swap_page(each(-1, 3))) fails :not_on_offer
+  for move in [Move.swap_page(2), :pick(:pine), :pick(:river)] { _ = game.play(move) }
+  expect game.play(:swap_page(0)) fails :has_swapped
+}
+
+test "a swap that jams is fined, and isn't given back" {
+  game = game_with(
+    [[:king, :sky], [:king, :bell], [:river], [:bell, :king]],
+    [:pick(:king), :pick(:bell), :wait, :swap_page(0)],
+  )
+  expect game.ledger.account(:you) == ledger.Account { jams: 1 }
+  expect game.shop.has_page(:you) and not game.player_can_swap()
+}
+
 test "in any game there's a legal move, and somebody to blame for a blocked turn" (seed: Int) {
   var moves: List<Move> = [:wait, :claim_page(0), :claim_page(1), :claim_page(2)]
+  for at in 0..3 { moves.push(:swap_page(at)) }
   for character in Character.all {
     moves.push(:pick(character))
     for seller in Printer.all { moves.push(:buy(character, seller)) }

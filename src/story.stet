@@ -3,6 +3,7 @@ import ./blocking
 import ./font { Character }
 import ./game { Outcome }
 import ./ledger { Ledger, fine }
+import ./pages { Page }
 import ./shop { PieceResult, Printer, Sale, Shop }
 import ./view { labels, name }
 
@@ -35,10 +36,24 @@ pub fn turn(before: Shop, printer: Printer, outcome: Outcome) -> Text {
       after = before.with_piece_sold(printer, sale)
       "{does(printer, "buy")} {terms(sale)}.{printing_or_jam(after, printer, effect)}"
     }
+    :swapped(page, effect) => swapping(before, printer, page, effect)
   }
 }
 
-// `after` is the shop just after the piece was set.
+fn swapping(before: Shop, printer: Printer, page: Page, effect: PieceResult) -> Text {
+  given_up = before.bench(printer) else panic("a printer who swaps has a page")
+  titles = "\"{given_up.page.title}\" for \"{page.title}\""
+  var text = "{does(printer, "swap")} {titles}: {labels(page.text)}."
+
+  returned = given_up.left_out_of(page)
+  if not returned.is_empty() { text.add("\nBack to the case: {labels(returned)}.") }
+  if effect is :set { return text }
+
+  after = before.with_page_swapped(printer, page)
+  "{text}\n{printing_or_jam(after, printer, effect).trim_start()}"
+}
+
+// `after` is the shop just after the type was set.
 fn printing_or_jam(after: Shop, printer: Printer, effect: PieceResult) -> Text {
   match effect {
     :set => ""

@@ -1,7 +1,6 @@
 import random
 import ./fixtures { game_with, page_of }
 import ./game { Move }
-import ./pages
 
 fn told(texts: [List<Character>], moves: [Move]) -> Text {
   var played = game_with(texts, []), lines = List<Text>()
@@ -50,6 +49,33 @@ test "a purchase is followed by any printing or jam" {
         Daldam needs bell from you.
         Seokchan pays a fine of 3 coins. Back to the case: king.
       Daldam buys bell from you for 2 coins. "A Test" is printed, for 2 coins: 鐘
+      """)
+}
+
+test "a swap is followed by what had no place, and then by any printing" {
+  expect told(
+    [[:king, :sky, :moon], [:pine, :pine, :bell], [:river, :river, :moon], [:king]],
+    [:pick(:king), :pick(:pine), :pick(:river), :pick(:sky), :wait, :wait, :swap_page(0)],
+  )
+    .ends_with("""
+      You swap "A Test" for "A Test": king.
+      Back to the case: sky.
+      "A Test" is printed, for 2 coins: 王
+      """)
+}
+
+test "a swap's jam is told by what the new page needs" {
+  expect told(
+    [[:king, :sky, :moon], [:king, :bell], [:river, :river], [:bell, :king]],
+    [:pick(:king), :pick(:bell), :pick(:river), :pick(:sky), :wait, :wait, :swap_page(0)],
+  )
+    .ends_with("""
+      You swap "A Test" for "A Test": bell king.
+      Back to the case: sky.
+      JAM! No order of finishing the pages works.
+        You need bell from Seokchan.
+        Seokchan needs king from you.
+        You pay a fine of 3 coins. Back to the case: king.
       """)
 }
 

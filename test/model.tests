@@ -51,7 +51,7 @@ fn random_move(edit real: Game, edit market: Market, edit rng: random.Rng) {
       c = Int(sale.character)
       check_effect(got, effect, before.without_piece(Int(sale.seller), c), c)
     }
-    :claimed(_) => panic("no page was claimed")
+    :claimed(_) | :swapped(_, _) => panic("no page was taken")
   }
 }
 
