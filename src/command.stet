@@ -27,10 +27,16 @@ pub const help = """
   prints or jams as a pick does, and a jam gives back neither it nor the price.
   A bought piece isn't for sale until it has been back in the case.
 
+  Once a game, you may spend a turn swapping your page for one on offer, for
+  free. Pieces that have a place move over, the rest go back to the case, and
+  the old page is gone for good. A swap prints or jams as a pick does. It
+  neither uses your purchase nor gives it back. Rivals never swap.
+
     claim 2, or 2                       claim a page that's on offer
     pick moon, moon or m                pick a piece
     buy river from daldam, or buy r d   buy a piece
     buy river, or buy r                 the same, if there's only one seller
+    swap 2                              swap your page for one on offer
     wait, or w                          let the turn go
     look, ledger, help, quit
   """
@@ -48,6 +54,7 @@ pub fn parse(line: Str) -> Command? {
     ["buy", label] => :play(:buy(try parse_character(label), none))
     ["buy", label, seller] | ["buy", label, "from", seller] =>
       :play(:buy(try parse_character(label), try parse_printer(seller)))
+    ["swap", number] => :play(try parse_swap(number))
     [word] => :play(try (parse_claim(word) else parse_pick(word)))
     else => none
   }
@@ -56,6 +63,11 @@ pub fn parse(line: Str) -> Command? {
 fn parse_claim(word: Str) -> Move? {
   number = try Size.of(try word.to_int())
   :claim_page(number - 1)
+}
+
+fn parse_swap(word: Str) -> Move? {
+  number = try word.to_int()
+  :swap_page(try number.checked_sub(1))
 }
 
 fn parse_pick(word: Str) -> Move? { :pick(try parse_character(word)) }
@@ -73,13 +85,26 @@ fn stands_for(word: Str, label: Str) -> Bool { word == label or word == label.fi
 pub fn prompt(game: Game) -> Text {
   if not game.shop.has_page(:you) { return "Claim a page, 1 to {game.offers().size}." }
   purchases = game.shop.sales(:you).map(sale => "\nOr buy {story.terms(sale)}.").join("")
+  swapping = if game.player_can_swap() {
+    "\nOr swap your page, 1 to {game.offers().size}."
+  } else {
+    ""
+  }
+
   if not game.has_pick() {
-    return "The case has nothing for you. You may wait.{purchases}"
+    return "The case has nothing for you. You may wait.{purchases}{swapping}"
   }
 
   choices = Character.all.filter(c => game.shop.can_pick(:you, c)).map(c => c.name).join(", ")
   waiting = if game.must_pick() { "You can't wait again." } else { "Or wait." }
-  "Pick a piece: {choices}. {waiting}{purchases}"
+  "Pick a piece: {choices}. {waiting}{purchases}{swapping}"
+}
+
+table instead_of_waiting(can_buy: Bool, can_swap: Bool) -> Str {
+  false | false => "pick"
+  true  | false => "pick or buy"
+  false | true  => "pick or swap"
+  true  | true  => "pick, buy or swap"
 }
 
 pub fn explain(game: Game, refusal: Refusal) -> Text {
@@ -89,9 +114,10 @@ pub fn explain(game: Game, refusal: Refusal) -> Text {
     :not_on_offer => "No page on offer has that number."
     :not_needed(character) => "Your page has no empty place for a {character.name}."
     :not_in_case(character) => "The case has no {character.name} left."
-    :must_pick if game.shop.sales(:you).is_empty() =>
-      "You waited last turn, so now you have to pick."
-    :must_pick => "You waited last turn, so now you have to pick or buy."
+    :must_pick => {
+      choices = instead_of_waiting(not game.shop.sales(:you).is_empty(), game.player_can_swap())
+      "You waited last turn, so now you have to {choices}."
+    }
     :has_bought => "You've already bought a piece for this page."
     :enough_in_case(character) => "The case has enough {character.name} for your page."
     :own_page => "You can't buy from yourself."

@@ -20,6 +20,12 @@ test "a mistyped seller isn't taken as one that was left out" {
     is none
 }
 
+test "a swap takes any number, for the game to judge, and has no short form" {
+  number = each(-1, 0, 2, 4)
+  expect parse(each("swap {number}", " SWAP  {number}")) == :play(:swap_page(number - 1))
+  expect parse(each("swap", "swap sky", "swap 1 2", "s 2", "swap -9223372036854775808")) is none
+}
+
 test "anything else is no command" {
   expect parse(each("pick", "pick 1", "claim sky", "sky moon", "月", "-9223372036854775808"))
     is none
@@ -29,12 +35,26 @@ test "no line makes the parser panic" (line: Text) { _ = parse(line) }
 
 test "the prompt lists unsafe picks too, and says when the pass is used up" {
   texts: List<List<Character>> = [[:king, :bell, :sky], [:king, :bell], [:pine]]
-  expect prompt(game_with(texts, [])) == "Pick a piece: sky, bell, king. Or wait."
-  expect prompt(game_with(texts, [:wait, :pick(:king), :wait]))
-    == "Pick a piece: sky, bell. You can't wait again.\nOr buy king from Seokchan for 2 coins."
+  expect prompt(game_with(texts, []))
+    == "Pick a piece: sky, bell, king. Or wait.\nOr swap your page, 1 to 3."
+  expect prompt(game_with(texts, [:wait, :pick(:king), :wait])) == """
+    Pick a piece: sky, bell. You can't wait again.
+    Or buy king from Seokchan for 2 coins.
+    Or swap your page, 1 to 3.
+    """
 }
 
 test "a refused wait suggests buying only if there's something to buy" {
   game = game_with([[:king, :sky], [:king, :bell], [:pine]], [:wait, :pick(:bell), :wait])
-  expect explain(game, :must_pick) == "You waited last turn, so now you have to pick."
+  expect explain(game, :must_pick) == "You waited last turn, so now you have to pick or swap."
+}
+
+test "once the swap is used, neither the prompt nor a refused wait suggests it" {
+  (taken, choices) = each((Character.bell, "pick"), (Character.king, "pick or buy"))
+  game = game_with(
+    [[:moon], [:king, :bell], [:pine, :pine], [:king, :sky]],
+    [:swap_page(0), :wait, :pick(:pine), :wait, :pick(taken), :wait],
+  )
+  expect explain(game, :must_pick) == "You waited last turn, so now you have to {choices}."
+  expect not prompt(game).contains("swap")
 }

@@ -32,7 +32,8 @@ fn players_turn(edit game: Game, edit input: io.Reader) -> Bool {
   }
 
   before = game.shop
-  if before.has_page(:you) and not game.has_pick() and before.sales(:you).is_empty() {
+  has_choice = game.has_pick() or not before.sales(:you).is_empty() or game.player_can_swap()
+  if before.has_page(:you) and not has_choice {
     Console.print(story.turn(before, :you, game.play(:wait)))
     return true
   }

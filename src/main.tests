@@ -47,22 +47,27 @@ test "each refusal gives its own reason, and a pick gives the pass back" with sc
   expect printed.contains("""
     Finish your page before you claim another.
     Pick a piece: sky, river, pine, moon, king. Or wait.
+    Or swap your page, 1 to 3.
     Your page has no empty place for a bell.
     Pick a piece: sky, river, pine, moon, king. Or wait.
+    Or swap your page, 1 to 3.
     You wait, though there was a safe pick.
     """)
   expect printed.contains("""
     The case has no king left.
     Pick a piece: sky, river, pine, moon. You can't wait again.
     Or buy king from Seokchan for 2 coins.
-    You waited last turn, so now you have to pick or buy.
+    Or swap your page, 1 to 3.
+    You waited last turn, so now you have to pick, buy or swap.
     Pick a piece: sky, river, pine, moon. You can't wait again.
     Or buy king from Seokchan for 2 coins.
+    Or swap your page, 1 to 3.
     You pick a sky.
     """)
   expect printed.contains("""
     Pick a piece: river, pine, moon. Or wait.
     Or buy king from Seokchan for 2 coins.
+    Or swap your page, 1 to 3.
     You wait, though
     """)
 }
@@ -109,23 +114,32 @@ test "a player with nothing to pick is asked if there's something to buy, and ma
   expect transcript("2\nsky\npine\nwait\n").contains("""
     The case has nothing for you. You may wait.
     Or buy bell from Seokchan for 2 coins.
+    Or swap your page, 1 to 3.
     You wait, blocked. Seokchan holds bell.
     """)
 }
 
-test "a player with nothing to pick and nothing to buy waits without being asked" with scenarios {
-  printed = transcript("1\nmoon\nbuy river\nbuy r s\n", seed: 309)
+test "a player with nothing to pick or buy is asked each turn, while they may swap" with scenarios {
+  printed = transcript("1\nmoon\nbuy river\nbuy r s\n" + "wait\n".repeat(4), seed: 309)
   expect printed.contains("""
     The case has nothing for you. You may wait.
     Or buy river from Seokchan for 1 coin.
     Or buy river from Daldam for 1 coin.
+    Or swap your page, 1 to 3.
     Seokchan and Daldam both have a river for sale. Name the seller.
     """)
 
   rest = text_after(printed, "You buy river from Seokchan for 1 coin.\n")
-  expect rest.count("You wait, blocked.") == 4 and rest.count("Coins:") == 1
+  expect rest.count("You wait, blocked.") == 4 and rest.count("Coins:") == 5
+  expect rest.count("The case has nothing for you. You may wait.\nOr swap your page, 1 to 3.") == 4
   expect rest.contains("Seokchan waits, blocked. You hold river. Daldam holds river and bell.")
   expect rest.contains("== 1 of 12 pages printed. Coins: You -1, Seokchan 1, Daldam 7 ==")
+}
+
+test "a player with nothing to pick, buy or swap waits without being asked" with scenarios {
+  rest = text_after(transcript("2\nsky\nswap 3\nbuy river\n", seed: 10), "You buy river")
+  expect rest.count("You wait, blocked.") == 4 and rest.count("Coins:") == 1
+  expect rest.contains("== 2 of 12 pages printed. Coins: You -1, Seokchan 5, Daldam 7 ==")
 }
 
 // These moves once had the three printers jam each other in turn for ever, with nothing printed.
@@ -161,6 +175,7 @@ test "a player who can't wait again buys their way out of a fine" with scenarios
     The case has enough moon for your page.
     Pick a piece: moon. You can't wait again.
     Or buy river from Seokchan for 1 coin.
+    Or swap your page, 1 to 3.
     You buy river from Seokchan for 1 coin.
     Seokchan picks the only king.
     Daldam picks a sky. "The Evening Bell" is printed, for 4 coins: 天松鐘
@@ -193,6 +208,7 @@ test "a purchase that jams costs its price and the fine, and isn't given back" w
   expect printed.contains("""
     Purchase used: You. A bought piece* isn't for sale.
     Pick a piece: moon. Or wait.
+    Or swap your page, 1 to 3.
     You've already bought a piece for this page.
     """)
 }
@@ -220,6 +236,7 @@ test "a rival waits while it may, and then buys a piece that can't be bought bac
     Pick a piece: sky, bell. Or wait.
     Or buy river from Seokchan for 1 coin.
     Or buy king from Seokchan for 2 coins.
+    Or swap your page, 1 to 3.
     A bought river isn't for sale until it has been back in the case.
     """)
 
@@ -263,6 +280,20 @@ test "a purchase from the wrong printer is refused, and doesn't cost the turn" w
     {reason}
     Pick a piece: moon. You can't wait again.
     Or buy river from Seokchan for 1 coin.
+    Or swap your page, 1 to 3.
     You buy river from Seokchan for 1 coin.
     """)
+}
+
+test "a swap can jam the shop, which costs the fine and the type that moved over" with scenarios {
+  rest = text_after(transcript("1\nriver\nswap 1\nswap 1\n", seed: 0), "You swap ")
+  expect rest.starts_with("""
+    "Moon and Reflection" for "The Long Way Home": sky river river pine pine moon.
+    JAM! No order of finishing the pages works.
+      You need river from Seokchan.
+    """)
+  expect rest.contains("  You pay a fine of 3 coins. Back to the case: river.\n")
+  expect rest.contains("Coins: You -3, Seokchan 0, Daldam 0")
+  expect rest.contains("You       The Long Way Home     6  -  ")
+  expect rest.contains("You've already swapped a page in this game.")
 }
