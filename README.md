@@ -12,10 +12,14 @@ On your turn, claim a page (`claim 1`), pick one piece for it (`pick king`), buy
 can also type `look`, `ledger`, `help` or `quit`. With `--seed 3`, those first two commands lead here:
 
     == 0 of 12 pages printed. Coins: You 0, Seokchan 0, Daldam 0 ==
-              Page               Pays  Holds  Needs
-    You       Five Peaks            6  king   sky river pine moon
-    Seokchan  The Lantern Feast     8  bell   sky river moon moon (king)
-    Daldam    The Evening Bell      4  pine   sky (bell)
+               Page                Pays  Holds  Needs
+    You        Five Peaks             6  king   sky river pine moon
+    Seokchan   The Lantern Feast      8  bell   sky river moon moon (king)
+    Daldam     The Evening Bell       4  pine   sky (bell)
+    On offer:
+      1        Heaven's Mandate       5  king   sky sky moon
+      2        Moon on Two Rivers     3  -      river river moon
+      3        The Hermit's Hut       4  -      river pine (pine) moon
     In the case: sky sky sky river river pine moon moon
 
 A piece in brackets isn't in the case. Daldam is waiting for Seokchan's bell, and Seokchan for your

@@ -75,10 +75,14 @@ test "each refusal gives its own reason, and a pick gives the pass back" with sc
 test "the README's opening leads to the board that it shows" with scenarios {
   expect transcript("claim 1\npick king\n").contains("""
     == 0 of 12 pages printed. Coins: You 0, Seokchan 0, Daldam 0 ==
-              Page               Pays  Holds  Needs
-    You       Five Peaks            6  king   sky river pine moon
-    Seokchan  The Lantern Feast     8  bell   sky river moon moon (king)
-    Daldam    The Evening Bell      4  pine   sky (bell)
+               Page                Pays  Holds  Needs
+    You        Five Peaks             6  king   sky river pine moon
+    Seokchan   The Lantern Feast      8  bell   sky river moon moon (king)
+    Daldam     The Evening Bell       4  pine   sky (bell)
+    On offer:
+      1        Heaven's Mandate       5  king   sky sky moon
+      2        Moon on Two Rivers     3  -      river river moon
+      3        The Hermit's Hut       4  -      river pine (pine) moon
     In the case: sky sky sky river river pine moon moon
     """)
 }
@@ -181,8 +185,8 @@ test "a player who can't wait again buys their way out of a fine" with scenarios
     Daldam picks a sky. "The Evening Bell" is printed, for 4 coins: 天松鐘
 
     == 1 of 12 pages printed. Coins: You -1, Seokchan 1, Daldam 4 ==
-              Page                Pays  Holds         Needs
-    You       Moon on Two Rivers     3  river* river  moon
+               Page                 Pays  Holds         Needs
+    You        Moon on Two Rivers      3  river* river  moon
     """)
   expect printed.contains("""
     Ledger    Pages  Earned  Trade  Jams  Coins  Blocked
@@ -250,10 +254,14 @@ test "a rival who could wait buys to print, and the seller's pass stays used" wi
     Daldam buys bell from you for 2 coins. "The Evening Bell" is printed, for 4 coins: 天松鐘
 
     == 1 of 12 pages printed. Coins: You 2, Seokchan 0, Daldam 2 ==
-              Page                 Pays  Holds            Needs
-    You       The Royal Barge         8  sky              sky (river) (river) bell king
-    Seokchan  The King's Crossing     5  sky river river  king
-    Daldam    -
+               Page                 Pays  Holds            Needs
+    You        The Royal Barge         8  sky              sky (river) (river) bell king
+    Seokchan   The King's Crossing     5  sky river river  king
+    Daldam     -
+    On offer:
+      1        The King in Exile       6  -                (river) pine moon moon king
+      2        Harvest Night           5  sky              pine pine moon moon
+      3        Moon and Reflection     4  sky              (river) moon moon
     In the case: sky pine pine moon moon bell king
     Pick a piece: sky, bell, king. You can't wait again.
     """)
@@ -267,8 +275,8 @@ test "a rival buys from the poorer seller, and a player who bought may wait" wit
     Daldam buys pine from you for 1 coin.
 
     == 0 of 12 pages printed. Coins: You 0, Seokchan 0, Daldam 0 ==
-              Page             Pays  Holds         Needs
-    You       A Path of Pines     3  sky*          pine (pine)
+               Page               Pays  Holds         Needs
+    You        A Path of Pines       3  sky*          pine (pine)
     """)
   expect text_after(printed, "Daldam buys pine").contains("Pick a piece: pine. Or wait.")
 }

@@ -3,6 +3,7 @@ import unicode
 import ./font { Character }
 import ./game { Game, book_pages }
 import ./ledger { Ledger }
+import ./pages { Page }
 import ./shop { OpenPage, Printer, Shop }
 
 pub table name(printer: Printer) -> Str {
@@ -28,7 +29,7 @@ fn needs(shop: Shop, needed: fn(Character) -> Int) -> Text {
     }
   }
 
-  words.join(" ")
+  if words.is_empty() { "-" } else { words.join(" ") }
 }
 
 // The labels of a page's pieces, with a star on the one that was bought.
@@ -51,16 +52,20 @@ fn bench_row(shop: Shop, printer: Printer) -> List<Text> {
   [name(printer), open.page.title, "{open.page.pay()}", holdings(open), lacking]
 }
 
-// The pages on offer are listed only when the player has to choose one.
+// An offer holds the pieces that a swap would move over to it, if the player has a page.
+fn offer_row(shop: Shop, number: Int, page: Page) -> List<Text> {
+  moved = shop.bench(:you).map(open => holdings(open.moved_to(page))) else ""
+  lacking = needs(shop, c => max(c.count_in(page.text) - shop.held(:you, c), 0))
+  ["  {number}", page.title, "{page.pay()}", moved, lacking]
+}
+
+// The pages on offer are listed only when the player can take one.
 pub fn board(game: Game) -> Text {
   var rows: List<List<Text>> = [["", "Page", "Pays", "Holds", "Needs"]]
   for printer in Printer.all { rows.push(bench_row(game.shop, printer)) }
-  if not game.shop.has_page(:you) {
+  if not game.shop.has_page(:you) or game.player_can_swap() {
     rows.push(["On offer:"])
-    for at, page in game.offers() {
-      needed = needs(game.shop, character => character.count_in(page.text))
-      rows.push(["  {at + 1}", page.title, "{page.pay()}", "", needed])
-    }
+    for at, page in game.offers() { rows.push(offer_row(game.shop, at + 1, page)) }
   }
 
   purses = Printer.all.map(printer => "{name(printer)} {game.ledger.account(printer).coins()}")

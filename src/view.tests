@@ -5,10 +5,14 @@ test "the board brackets the pieces that the case can't supply" {
     game_with([[:moon, :sky, :moon], [:moon, :king], [:pine]], [:wait, :pick(:moon), :pick(:pine)])
   expect board(game) == """
     == 1 of 12 pages printed. Coins: You 0, Seokchan 0, Daldam 1 ==
-              Page    Pays  Holds  Needs
-    You       A Test     3  -      sky moon (moon)
-    Seokchan  A Test     3  moon   king
-    Daldam    -
+               Page                Pays  Holds  Needs
+    You        A Test                 3  -      sky moon (moon)
+    Seokchan   A Test                 3  moon   king
+    Daldam     -
+    On offer:
+      1        Moon on Two Rivers     3  -      river river moon
+      2        The Evening Bell       4  -      sky pine bell
+      3        A Path of Pines        3  -      sky pine pine
     In the case: sky sky sky river river pine pine moon bell king
     """
 }
@@ -20,10 +24,14 @@ test "the board stars just the bought piece, and names a buyer even after their 
   )
   expect board(game) == """
     == 0 of 12 pages printed. Coins: You 0, Seokchan 1, Daldam -4 ==
-              Page    Pays  Holds   Needs
-    You       A Test     3  river*  sky river
-    Seokchan  A Test     2  pine    river
-    Daldam    A Test     2  -       river (river)
+               Page                Pays  Holds   Needs
+    You        A Test                 3  river*  sky river
+    Seokchan   A Test                 2  pine    river
+    Daldam     A Test                 2  -       river (river)
+    On offer:
+      1        Moon on Two Rivers     3  river*  river moon
+      2        The Evening Bell       4  -       sky pine bell
+      3        A Path of Pines        3  -       sky pine (pine)
     In the case: sky sky sky river pine moon moon bell king
     Purchase used: You, Daldam. A bought piece* isn't for sale.
     """
@@ -36,6 +44,19 @@ test "a player with no page sees the offers" {
       1        Moon on Two Rivers     3         river river moon
       2        The Evening Bell       4         sky pine (bell)
       3        A Path of Pines        3         sky pine pine
+    """)
+}
+
+test "an offer holds only what it has a place for, and may need nothing more" {
+  game = game_with(
+    [[:sky, :sky, :king], [:pine, :pine], [:river, :river], [:sky]],
+    [:pick(:sky), :pick(:pine), :pick(:river), :pick(:sky), :wait, :wait],
+  )
+  expect board(game).contains("""
+    On offer:
+      1        A Test                 1  sky      -
+      2        Moon on Two Rivers     3  -        river (river) moon
+      3        The Evening Bell       4  sky      pine bell
     """)
 }
 
