@@ -14,6 +14,14 @@ for seed in $(seq 20) -9223372036854775808; do
   tail -n 1 out | grep -q '^The book is finished'
 done
 
+# The same, with a swap at the first chance.
+{ printf '1\nswap 2\n'; cat moves; } > swapping
+for seed in $(seq 20); do
+  "$PROGRAM" --seed="$seed" < swapping > out
+  [ "$(grep -c '^You swap' out)" = 1 ]
+  tail -n 1 out | grep -q '^The book is finished'
+done
+
 # A game with no seed names the one that repeats it.
 "$PROGRAM" < moves > first
 "$PROGRAM" --seed "$(sed -n 's/.*--seed \([0-9]*\)\.$/\1/p' first)" < moves > second
