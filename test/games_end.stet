@@ -1,9 +1,9 @@
 // Searches the model for a way to play for ever, with any three of the manuscript's pages open.
 //
-// Pages run out, and each has one purchase, so an endless game repeats a position without claiming,
-// printing or buying. Being able to buy changes neither the player's other moves nor those of a
-// rival who doesn't buy, so the search needs only picks and waits. It covers every way to share out
-// the type, and so whatever the purchases have left.
+// Pages run out, each has one purchase and there's one swap, so an endless game repeats a position
+// without claiming, printing, buying or swapping. Being able to buy or swap changes neither the
+// player's other moves nor those of a rival who doesn't buy, so the search needs only picks and
+// waits. It covers every way to share out the type, and so whatever purchases and a swap have left.
 //
 // Only a jam then undoes a pick, so some printer jams on the way round. If the player does, a rival
 // has a safe pick before the player's next turn, and has to jam to undo that. So it's enough to

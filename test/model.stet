@@ -100,6 +100,32 @@ pub fn Position.play(edit self, pick: Int?) -> Effect {
   c = pick else return :waited
 
   self = @with_piece(seat, c)
+  @jam_or_print(seat)
+}
+
+// A swap is modeled as putting all of the type back, and picking again each piece that has a place.
+pub fn Position.with_page(self, text: Counts) -> Position {
+  var after = self
+  after.held[@turn] = no_type
+  after.lacks[@turn] = text
+  for c in characters {
+    for _ in 0..@held[@turn][c] {
+      if after.can_pick(@turn, c) { after = after.with_piece(@turn, c) }
+    }
+  }
+
+  after
+}
+
+fn Position.swap_page(edit self, text: Counts) -> Effect {
+  seat = @turn
+  self = @with_page(text)
+  @passed[seat] = false
+  @turn = (seat + 1) % 3
+  @jam_or_print(seat)
+}
+
+fn Position.jam_or_print(edit self, seat: Int) -> Effect {
   if @is_jammed() {
     for d in 0..6 { @lacks[seat][d] += @held[seat][d] }
     @held[seat] = no_type
@@ -111,15 +137,16 @@ pub fn Position.play(edit self, pick: Int?) -> Effect {
   :printed
 }
 
-pub type Action = wait | pick(Int) | buy(c: Int, seller: Int)
+pub type Action = wait | pick(Int) | buy(c: Int, seller: Int) | swap_page(Counts)
 
-// A position, and all else that purchases depend on. Picks and waits depend only on the position,
-// which games_end.stet relies on.
+// A position, and all else that purchases and swaps depend on. Picks and waits depend only on the
+// position, which games_end.stet relies on.
 pub data Market {
   position: Position = Position {},
   has_bought: [Bool; 3] = [false; 3],
   bought: [Counts; 3] = [no_type; 3],
   coins: [Int; 3] = [0; 3],
+  swaps_left: [Int; 3] = [1, 0, 0],
 }
 
 // What each character sells for, which is also what it adds to a page's pay.
@@ -167,7 +194,7 @@ pub fn Market.rivals_action(self) -> Action {
 
 pub fn Market.play(edit self, action: Action) -> Effect {
   seat = @position.turn
-  pay = characters.sum(c => worth[c] * Int(@position.held[seat][c] + @position.lacks[seat][c]))
+  var pay = characters.sum(c => worth[c] * Int(@position.held[seat][c] + @position.lacks[seat][c]))
   effect = match action {
     :wait => @position.play(none)
     :pick(c) => @position.play(c)
@@ -178,6 +205,12 @@ pub fn Market.play(edit self, action: Action) -> Effect {
       @coins[seller] += worth[c]
       @position = @position.without_piece(seller, c)
       @position.play(c)
+    }
+    :swap_page(text) => {
+      @swaps_left[seat] -= 1
+      pay = characters.sum(c => worth[c] * Int(text[c]))
+      for c in characters { @bought[seat][c] = min(@bought[seat][c], text[c]) }
+      @position.swap_page(text)
     }
   }
 

@@ -3,11 +3,15 @@ import /src/game { Game, Move }
 import /src/rival
 import /src/shop { PieceResult, Printer }
 
-fn move_of(action: Action) -> Move {
+fn move_of(real: Game, action: Action) -> Move {
   match action {
     :wait => :wait
     :pick(c) => :pick(Character.all[c])
     :buy(c, seller) => :buy(Character.all[c], Printer.all[seller])
+    :swap_page(text) => {
+      at = real.offers().find_where(page => counts_of(page.text) == text)
+      :swap_page(at else panic("the model swaps only for an offer"))
+    }
   }
 }
 
@@ -19,15 +23,21 @@ fn legal_actions(real: Game, market: Market) -> List<Action> {
   expect (real.refusal(:wait) is none) == model.may_wait()
   for c in characters {
     if model.can_pick(model.turn, c) { legal.push(:pick(c)) }
-    expect (real.refusal(move_of(:pick(c))) is none) == model.can_pick(model.turn, c)
+    expect (real.refusal(move_of(real, :pick(c))) is none) == model.can_pick(model.turn, c)
 
     for seller in 0..3 {
       if market.can_buy(c, seller) { legal.push(:buy(c, seller)) }
-      expect (real.refusal(move_of(:buy(c, seller))) is none) == market.can_buy(c, seller)
+      expect (real.refusal(move_of(real, :buy(c, seller))) is none) == market.can_buy(c, seller)
     }
 
     sellers = [0, 1, 2].count(seller => market.can_buy(c, seller))
     expect (real.refusal(:buy(Character.all[c], none)) is none) == (sellers == 1)
+  }
+
+  may_swap = market.swaps_left[model.turn] > 0
+  for at in 0..3 {
+    if may_swap { legal.push(:swap_page(counts_of(real.offers()[at].text))) }
+    expect (real.refusal(:swap_page(at)) is none) == may_swap
   }
 
   legal
@@ -35,32 +45,40 @@ fn legal_actions(real: Game, market: Market) -> List<Action> {
 
 // Checks what the printer may do and what a rival would do, and then makes a random legal move.
 fn random_move(edit real: Game, edit market: Market, edit rng: random.Rng) {
-  legal = legal_actions(real, market)
+  var legal = legal_actions(real, market)
   var as_rival = copy real, as_model = copy real
   _ = rival.take_turn(edit as_rival)
-  _ = as_model.play(move_of(market.rivals_action()))
+  _ = as_model.play(move_of(real, market.rivals_action()))
   expect as_rival == as_model
 
+  // Otherwise the swap would nearly always be spent in the first turns, with little to move over.
+  if rng.below(8) > 0 { legal.retain(each => each is not :swap_page(_)) }
   action = legal[rng.below(legal.size)]
   before = market.position
   effect = market.play(action)
-  match real.play(move_of(action)) {
+  match real.play(move_of(real, action)) {
     :waited => expect effect == :waited
-    :picked(character, got) => check_effect(got, effect, before, Int(character))
+    :picked(character, got) =>
+      check_effect(got, effect, before.with_piece(before.turn, Int(character)))
     :bought(sale, got) => {
       c = Int(sale.character)
-      check_effect(got, effect, before.without_piece(Int(sale.seller), c), c)
+      check_effect(
+        got,
+        effect,
+        before.without_piece(Int(sale.seller), c).with_piece(before.turn, c),
+      )
     }
-    :claimed(_) | :swapped(_, _) => panic("no page was taken")
+    :swapped(page, got) => check_effect(got, effect, before.with_page(counts_of(page.text)))
+    :claimed(_) => panic("no page was claimed")
   }
 }
 
-fn check_effect(got: PieceResult, expected: Effect, before: Position, c: Int) {
+fn check_effect(got: PieceResult, expected: Effect, unsettled: Position) {
   match got {
     :set => expect expected == :set
     :printed(_) => expect expected == :printed
     :jammed(jam) => {
-      stuck = before.with_piece(before.turn, c).stuck_seats()
+      stuck = unsettled.stuck_seats()
       expect expected == :jammed
       expect Printer.all.all(printer => jam.stuck.has(printer) == stuck[Int(printer)])
     }
@@ -83,9 +101,11 @@ test "the game and its rivals agree with the model, in random play" (seed: Int) 
     expect Int(real.turn) == model.turn
     for seat, printer in Printer.all {
       expect real.ledger.account(printer).coins() == market.coins[seat]
+      expect real.shop.has_bought(printer) == market.has_bought[seat]
       for c, character in Character.all {
         expect real.shop.held(printer, character) == Int(model.held[seat][c])
         expect real.shop.lacks(printer, character) == Int(model.lacks[seat][c])
+        expect (real.shop.purchase(printer) == :held(character)) == (market.bought[seat][c] == 1)
       }
     }
   }
