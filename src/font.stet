@@ -14,10 +14,26 @@ pub fn Character.count_in(self, pieces: [Character]) -> Size {
   pieces.count(piece => piece == self)
 }
 
+// This many pieces of each character, in the font's order.
+pub fn pieces_by(count: fn(Character) -> Size) -> List<Character> {
+  claim every character: Character { character.count_in(result) == count(character) }
+
+  var pieces = List<Character>()
+  for at, character in Character.all {
+    invariant every c: Character {
+      c.count_in(pieces) == (if Int(c) < at { count(c) } else { 0 })
+    }
+
+    pieces.grow_by(count(character), character)
+  }
+
+  pieces
+}
+
 pub fn every_piece() -> List<Character> {
   claim every character: Character { character.count_in(result) == character.cast }
 
-  Character.all.flat_map(character => List.filled(character.cast, character))
+  pieces_by(character => character.cast)
 }
 
 expect every_piece().size == 11

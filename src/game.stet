@@ -75,11 +75,17 @@ spec fn pages_credited(ledger: Ledger) -> Int {
   ledger.account(:you).pages + ledger.account(:seokchan).pages + ledger.account(:daldam).pages
 }
 
+// How many copies of the page are on a bench, on offer or still to come.
+spec fn copies_in_play(game: Game, page: Page) -> Int {
+  game.unclaimed.count(each => each == page)
+    + Printer.all.count(printer => game.shop.bench(printer)?.page == page)
+}
+
 // Starts a game whose pages go on offer in this order.
 pub fn Game.new(take unclaimed: List<Page>) -> Game {
   require unclaimed.size >= pages_needed
   claim result.turn == :you and result.unclaimed == old unclaimed
-  claim result.has_passed == [false; 3]
+  claim result.has_passed == [false; 3] and not result.has_swapped
   claim every printer: Printer {
     not result.shop.has_page(printer) and result.ledger.account(printer) == ledger.Account {}
   }
@@ -96,8 +102,10 @@ pub fn Game.shuffled(seed: Int) -> Game {
 }
 
 pub fn Game.offers(self) -> [Page] {
-  // A printer who needs a page always has the next three to choose from.
-  claim if not @is_over() and not @shop.has_page(@turn) { result == @unclaimed[..3] }
+  // A printer who needs a page, or may swap theirs, always has the next three to choose from.
+  claim if not @is_over() and (not @shop.has_page(@turn) or not @has_swapped) {
+    result == @unclaimed[..3]
+  }
 
   @unclaimed.first_items(pages_on_offer)
 }
@@ -183,6 +191,11 @@ fn sale_to(shop: Shop, buyer: Printer, character: Character, named: Printer?) ->
   Sale { character, seller }
 }
 
+// The page that a turn's type went into: the new one after a swap, and else the one on the bench.
+spec fn page_worked_on(before: Game, outcome: Outcome) -> Page? {
+  if outcome is :swapped(page, _) { page } else { before.shop.bench(before.turn)?.page }
+}
+
 // Takes a turn, or fails with a Refusal.
 pub fn Game.play(edit self, move: Move) -> Outcome {
   proved require not @is_over()
@@ -201,21 +214,39 @@ pub fn Game.play(edit self, move: Move) -> Outcome {
       result == :claimed(chosen)
         and @shop.bench(old @turn) == OpenPage { page: chosen }
         and @unclaimed == (old @unclaimed)[..at] + (old @unclaimed)[at + 1..]
+    } else if move is :swap_page(at) {
+      result is :swapped(chosen, _)
+        and chosen == (old self).offers()[at]
+        and @unclaimed == (old @unclaimed)[..at] + (old @unclaimed)[at + 1..]
     } else {
       @unclaimed == old @unclaimed
     }
   }
+
+  // No page ever comes into play, and the one that's given up in a swap goes out of it.
+  claim if succeeds {
+    every page: Page {
+      is_given_up = move is :swap_page(_) and (old @shop).bench(:you)?.page == page
+      copies_in_play(self, page)
+        <= copies_in_play(old self, page) - (if is_given_up { 1 } else { 0 })
+    }
+  }
+
+  // Only swapping uses the swap, and nothing gives it back.
+  claim if succeeds { @has_swapped == (old @has_swapped or move is :swap_page(_)) }
 
   // Waiting with a piece to pick uses up the printer's pass, and any other turn gives it back.
   claim if succeeds {
     @has_passed[Int(old @turn)] == (move is :wait and (old self).has_pick())
   }
 
-  // The only move that jams the shop is an unsafe pick or an unsafe purchase.
+  // The only move that jams the shop is an unsafe pick, purchase or swap.
   claim if succeeds {
     (result.effect() is some(:jammed(_)))
       == ((move is :pick(character) and not (old @shop).is_safe_pick(old @turn, character))
-        or (result is :bought(sale, _) and not (old @shop).is_safe_purchase(old @turn, sale)))
+        or (result is :bought(sale, _) and not (old @shop).is_safe_purchase(old @turn, sale))
+        or (result is :swapped(page, _)
+          and not (old @shop).with_page_swapped(old @turn, page).some_order_works()))
   }
 
   // A wait moves nothing. A pick sets just that piece, and prints the page if it was the last.
@@ -234,6 +265,21 @@ pub fn Game.play(edit self, move: Move) -> Outcome {
       and (named is none or named == sale.seller)
       and (old @shop).can_buy(old @turn, sale)
       and is_settled((old @shop).with_piece_sold(old @turn, sale), @shop, old @turn, effect)
+  }
+
+  // So does a swap, with the pieces that move over to the new page.
+  claim if succeeds and move is :swap_page(_) {
+    result is :swapped(page, effect)
+      and is_settled((old @shop).with_page_swapped(old @turn, page), @shop, old @turn, effect)
+  }
+
+  // A swap changes no rival's page, pieces or coins.
+  claim if move is :swap_page(_) {
+    every rival: Printer {
+      rival == :you
+        or (@shop.bench(rival) == (old @shop).bench(rival)
+          and @ledger.account(rival) == (old @ledger).account(rival))
+    }
   }
 
   // The buyer pays the seller 1 coin, or 2 for king or bell, jam or no jam. Nothing else is trade.
@@ -275,21 +321,24 @@ pub fn Game.play(edit self, move: Move) -> Outcome {
       and after.jams == before.jams + (if result.effect() is some(:jammed(_)) { 1 } else { 0 })
   }
 
-  // The page that's paid for is the one that the printer had claimed.
+  // The page that's paid for is the one that the printer had claimed, or has just swapped for.
   claim if succeeds and result.effect() is some(:printed(page)) {
-    page == (old @shop).bench(old @turn)?.page
+    page == page_worked_on(old self, result)
   }
 
-  // A page stays on its bench until it's printed, even through a jam.
+  // A page stays on its bench until it's printed or swapped, even through a jam.
   claim if succeeds and move is not :claim_page(_) and result.effect() is not some(:printed(_)) {
-    @shop.bench(old @turn)?.page == (old @shop).bench(old @turn)?.page
+    @shop.bench(old @turn)?.page == page_worked_on(old self, result)
   }
 
-  // A printer gives back all of their type if they print or jam, and otherwise none of it.
+  // A printer gives back all of their type if they print or jam, and otherwise only what a swap
+  // has no place for.
   claim if succeeds {
     every c: Character {
       if result.effect() is some(:printed(_) | :jammed(_)) {
         @shop.held(old @turn, c) == 0
+      } else if result is :swapped(page, _) {
+        @shop.held(old @turn, c) == min((old @shop).held(old @turn, c), c.count_in(page.text))
       } else {
         @shop.held(old @turn, c) >= (old @shop).held(old @turn, c)
       }

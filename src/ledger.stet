@@ -54,6 +54,17 @@ pub fn Ledger.record_sale(edit self, buyer: Printer, sale: Sale) {
 }
 
 pub fn Ledger.record_result(edit self, printer: Printer, effect: PieceResult) {
+  spec before = (old self).account(printer)
+  claim @account(printer).pages == before.pages + (if effect is :printed(_) { 1 } else { 0 })
+  claim @account(printer).earned
+    == before.earned + (if effect is :printed(page) { page.pay() } else { 0 })
+  claim @account(printer).jams == before.jams + (if effect is :jammed(_) { 1 } else { 0 })
+  claim @account(printer).trade == before.trade
+    and @account(printer).blocked_by == before.blocked_by
+  claim every other: Printer {
+    other == printer or @account(other) == (old self).account(other)
+  }
+
   match effect {
     :set => {}
     :printed(page) => @record_page(printer, page)

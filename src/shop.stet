@@ -23,15 +23,22 @@ pub data OpenPage { page: Page, pieces: List<Character> = [], purchase: Purchase
 // Another page, holding those of this one's pieces that it has a place for. Of two like pieces, a
 // bought one moves over first.
 pub fn OpenPage.moved_to(self, page: Page) -> OpenPage {
-  pieces =
-    Character.all.flat_map(c => List.filled(min(c.count_in(@pieces), c.count_in(page.text)), c))
+  claim every c: Character {
+    c.count_in(result.pieces) == min(c.count_in(@pieces), c.count_in(page.text))
+  }
+
+  pieces = font.pieces_by(c => min(c.count_in(@pieces), c.count_in(page.text)))
   loses_bought = @purchase is :held(bought) and bought.count_in(page.text) == 0
   OpenPage { page, pieces, purchase: if loses_bought { :returned } else { @purchase } }
 }
 
 // The pieces that another page has no place for.
 pub fn OpenPage.left_out_of(self, page: Page) -> List<Character> {
-  Character.all.flat_map(c => List.filled(max(c.count_in(@pieces) - c.count_in(page.text), 0), c))
+  claim every c: Character {
+    c.count_in(result) == max(c.count_in(@pieces) - c.count_in(page.text), 0)
+  }
+
+  font.pieces_by(c => max(c.count_in(@pieces) - c.count_in(page.text), 0))
 }
 
 pub data Sale { character: Character, seller: Printer }
@@ -255,6 +262,22 @@ pub fn Shop.is_safe_purchase(self, buyer: Printer, sale: Sale) -> Bool {
 pub fn Shop.with_page_swapped(self, printer: Printer, page: Page) -> Shop {
   require @has_page(printer)
 
+  // As many pieces move over as have a place, and the rest go to the case.
+  claim result.bench(printer)?.page == page
+  claim every c: Character {
+    kept = min(@held(printer, c), c.count_in(page.text))
+    result.held(printer, c) == kept and result.in_case(c) == @in_case(c) + @held(printer, c) - kept
+  }
+
+  claim every other: Printer { other == printer or result.bench(other) == @bench(other) }
+
+  // The purchase stays used or unused, and a bought piece stays if any of its character does.
+  claim result.has_bought(printer) == @has_bought(printer)
+  claim every c: Character {
+    (result.purchase(printer) == :held(c))
+      == (@purchase(printer) == :held(c) and result.held(printer, c) > 0)
+  }
+
   given_up = @bench(printer) else panic("a printer who swaps has a page")
   var benches = copy @benches
   benches[Int(printer)] = given_up.moved_to(page)
@@ -282,6 +305,9 @@ pub fn Shop.pick(edit self, printer: Printer, character: Character) -> PieceResu
     @has_bought(anyone) == (@has_page(anyone) and (old self).has_bought(anyone))
   }
 
+  claim keeps_or_prints(self, printer, (old self).bench(printer)?.page, result)
+  claim every other: Printer { other == printer or @bench(other) == (old self).bench(other) }
+
   // Returning the culprit's type is always enough to clear a jam.
   claim if (old self).some_order_works() { @some_order_works() }
 
@@ -308,6 +334,20 @@ pub fn Shop.buy(edit self, buyer: Printer, sale: Sale) -> PieceResult {
       == ((old self).has_page(anyone) and not (anyone == buyer and result is :printed(_)))
   }
 
+  claim keeps_or_prints(self, buyer, (old self).bench(buyer)?.page, result)
+  claim every c: Character {
+    result is not :set or @held(buyer, c) >= (old self).held(buyer, c)
+  }
+
+  // The others keep their pages and their purchases, and only the seller loses a piece.
+  claim every other: Printer {
+    if other != buyer {
+      @bench(other)?.page == (old self).bench(other)?.page
+        and @purchase(other) == (old self).purchase(other)
+        and (other == sale.seller or @bench(other) == (old self).bench(other))
+    }
+  }
+
   // Every page that stays open still needs type, if it did before.
   claim every anyone: Printer {
     if (old self).needs_type(anyone) and @has_page(anyone) { @needs_type(anyone) }
@@ -328,9 +368,29 @@ pub fn Shop.buy(edit self, buyer: Printer, sale: Sale) -> PieceResult {
 // Moves the printer's type over to another page, which then prints or jams as after a pick.
 pub fn Shop.swap_page(edit self, printer: Printer, page: Page) -> PieceResult {
   proved require @has_page(printer)
+  claim is_settled((old self).with_page_swapped(printer, page), self, printer, result)
+  claim every anyone: Printer {
+    @has_bought(anyone) == (@has_page(anyone) and (old self).has_bought(anyone))
+  }
+
+  claim every c: Character {
+    result is not :set
+      or @held(printer, c) == min((old self).held(printer, c), c.count_in(page.text))
+  }
+
+  claim keeps_or_prints(self, printer, page, result)
+  claim every other: Printer { other == printer or @bench(other) == (old self).bench(other) }
+
+  // Returning the printer's type is enough to clear a jam, whatever the new page needs.
+  claim if (old self).some_order_works() { @some_order_works() }
 
   self = @with_page_swapped(printer, page)
-  @settle(printer)
+  effect = @settle(printer)
+  if effect is :jammed(_) {
+    proof an_empty_page_jams_nobody(old self, self, printer)
+  }
+
+  effect
 }
 
 // Declares a jam or prints the page, if the type that the printer has just set calls for either.
@@ -349,7 +409,7 @@ fn Shop.settle(edit self, printer: Printer) -> PieceResult {
   if @needs_type(printer) { :set } else { :printed(@close_page(printer).page) }
 }
 
-// What follows once a piece has been set in the printer's page, whether it was picked or bought. A
+// What follows once type has been set in the printer's page, by a pick, a purchase or a swap. A
 // jam is declared exactly when no order of finishing the open pages works. Otherwise the page is
 // printed if that was its last piece. Either way, nobody else's page is touched.
 pub spec fn is_settled(
@@ -369,6 +429,15 @@ pub spec fn is_settled(
       and after.bench(printer)?.page == with_piece.bench(printer)?.page
       and after.needs_type(printer)
       and after.has_bought(printer) == with_piece.has_bought(printer)
+  }
+}
+
+// Either this page has been printed, or it's still unfinished on the printer's bench.
+spec fn keeps_or_prints(after: Shop, printer: Printer, page: Page?, effect: PieceResult) -> Bool {
+  if effect is :printed(printed) {
+    printed == page and not after.has_page(printer)
+  } else {
+    after.bench(printer)?.page == page and after.needs_type(printer)
   }
 }
 
