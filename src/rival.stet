@@ -3,7 +3,7 @@ import ./blocking
 import ./font { Character }
 import ./game { Game, Move, Outcome }
 import ./pages { Page }
-import ./shop { Printer, Sale, Shop }
+import ./shop { Printer, Sale, Shop, the_last_piece_finishes_a_page }
 
 // Plays for the printer whose turn it is.
 pub fn take_turn(edit game: Game) -> Outcome {
@@ -32,7 +32,13 @@ pub fn take_turn(edit game: Game) -> Outcome {
   claim game.turn == (old game.turn).next()
   claim Game.play.calls.size == 1
 
-  game.play(choose_move(game))
+  move = choose_move(game)
+  if move is :buy(character, some(seller)) {
+    // A rival who could have waited buys only its last piece, and that prints the page.
+    proof the_last_piece_finishes_a_page(game.shop, game.turn, Sale { character, seller })
+  }
+
+  game.play(move)
 }
 
 // A safe pick whenever there is one. Failing that, a safe purchase if it prints the page or the
