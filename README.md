@@ -8,8 +8,9 @@ the three of you are setting a book from one case of eleven pieces of metal type
     tmp/main --seed 3    # the same pages each time
 
 ## How to play
-On your turn, claim a page (`claim 1`), pick one piece for it (`pick king`), buy one or `wait`. You
-can also type `look`, `ledger`, `help` or `quit`. With `--seed 3`, those first two commands lead here:
+On your turn, claim a page (`claim 1`), pick one piece for it (`pick king`), buy one, swap your page
+or `wait`. You can also type `look`, `ledger`, `help` or `quit`. With `--seed 3`, those first two
+commands lead here:
 
     == 0 of 12 pages printed. Coins: You 0, Seokchan 0, Daldam 0 ==
                Page                Pays  Holds  Needs
@@ -48,17 +49,37 @@ printer has it for sale. The prompt lists every purchase that you may make, safe
 - Rivals buy too, but only with no safe pick, to print a page or when they can't wait again. They
   never buy into a jam, and they prefer the poorer seller.
 
+## Swapping
+Once a game, you may spend your turn swapping your page for one on offer, by typing `swap 2`. There's
+no fee, and rivals never swap. Until you do, you're asked every turn, and the board lists the offers,
+with the pieces that would move over under Holds, and the rest under Needs.
+
+- Pieces that the new page has a place for move over, and the rest go back to the case. The old page
+  leaves the game for good, unpaid, and the offers fill up as after a claim.
+- A swap that completes the new page prints it at once. One that leaves no order of finishing the
+  pages is a jam, with no warning: you pay the fine, return your type and keep the new page.
+- A swap neither uses your purchase nor gives it back. Of two like pieces, a bought one moves over
+  first, and it stays marked and not for sale.
+- If you can't wait again you may swap instead, and then wait next turn.
+
 ## What's proved
 - Every piece of type is in the case or in exactly one page.
-- A jam is declared exactly when a pick or a purchase leaves no order of finishing the open pages.
+- A jam is declared exactly when a pick, a purchase or a swap leaves no order of finishing the open
+  pages.
 - Whoever jams pays 3 coins, returns all of their type and keeps their page. A page's last piece
   prints it, and its printer is credited and paid a coin for each piece, and one more for each king
-  or bell. Nothing else but a sale changes a purse or takes type from a page.
+  or bell. Nothing else but a sale changes a purse, and nothing else but a sale or a swap takes type
+  from a page.
 - A sale moves just one piece from the seller to the buyer, and 1 coin the other way, or 2 for king or
   bell. So Trade always adds up to 0.
-- A printer may buy exactly when they haven't bought for this page, the case has too few of the
-  character for it, and the seller holds one that wasn't bought. A jam doesn't give the purchase back,
-  and nobody can take a bought piece from its buyer.
+- A printer may buy exactly when they haven't bought since they last claimed a page, the case has too
+  few of the character for their page, and the seller holds one that wasn't bought. A jam doesn't give
+  the purchase back, and nobody can take a bought piece from its buyer.
+- The player may swap exactly when they have a page and haven't swapped in this game, and then has
+  three offers to choose from. A rival can't swap. The page given up leaves the game for good.
+- A swap moves over as many pieces as have a place, a bought one first, and returns the rest. It
+  prints the new page if that completes it. It neither uses the purchase nor gives it back, and
+  changes no rival's page, pieces or coins.
 - No turn begins in a jammed shop, and while a page is open, somebody has a safe pick.
 - Every move that the program makes for a rival is a safe pick, if it has one. With none, it buys
   exactly when a safe purchase would print its page, or it has one and may not wait. A rival jams only
@@ -83,12 +104,12 @@ what's printed matches the state.
   player waits unasked.
 - That games end, however the player moves. test/games_end.stet searches a model of the game for a
   way to play for ever, with every three of the manuscript's pages and every way to share the type
-  among them. It tries only picks and waits, since an endless game would run out of purchases. That
-  the real game and its rivals agree with the model, purchases included, is tested in random play.
-  The result holds only for these pages, this font and this preference of the rivals, so it's
-  searched again by `stet test --scripts`.
+  among them. It tries only picks and waits, since an endless game would run out of purchases and
+  swaps. That the real game and its rivals agree with the model, purchases and the swap included, is
+  tested in random play. The result holds only for these pages, this font and this preference of the
+  rivals, so it's searched again by `stet test --scripts`.
 
 ## What's checked at run time
-That a page needs no more of a character than the font has, that a game starts with at least 16
-pages, that a piece is moved only to a page that needs it, from the case or by an allowed sale, and
-that no count overflows.
+That a page needs no more of a character than the font has, that a game starts with at least 17
+pages, that a piece is picked or sold only to a page that needs it, from the case or by an allowed
+sale, and that no count overflows.
