@@ -65,37 +65,40 @@ with the pieces that would move over under Holds, and the rest under Needs.
 ## What's proved
 - Every piece of type is in the case or in exactly one page.
 - A jam is declared exactly when a pick, a purchase or a swap leaves no order of finishing the open
-  pages.
-- Whoever jams pays 3 coins, returns all of their type and keeps their page. A page's last piece
-  prints it, and its printer is credited and paid a coin for each piece, and one more for each king
-  or bell. Nothing else but a sale changes a purse, and nothing else but a sale or a swap takes type
-  from a page.
-- A sale moves just one piece from the seller to the buyer, and 1 coin the other way, or 2 for king or
-  bell. So Trade always adds up to 0.
+  pages by picks alone. It's still a jam if a later purchase or swap could have cleared it.
+- Whoever jams pays 3 coins, returns all of their type and keeps their page.
+- A page's last piece prints it. Its printer is credited with the page, and paid a coin for each
+  piece, and one more for each king or bell.
+- Only printing, a jam or a sale changes anyone's coins. Only those, or a swap, take type from a page.
+- A sale moves just one piece from the seller to the buyer, who pays 1 coin, or 2 for king or bell. So
+  the ledger's Trade column always adds up to 0.
 - A printer may buy exactly when they haven't bought since they last claimed a page, the case has too
   few of the character for their page, and the seller holds one that wasn't bought. A jam doesn't give
   the purchase back, and nobody can take a bought piece from its buyer.
-- The player may swap exactly when they have a page and haven't swapped in this game, and then has
-  three offers to choose from. A rival can't swap. The page given up leaves the game for good.
+- You may swap for any of three offers, exactly when you have a page and haven't swapped in this game.
+  A rival can't swap. The page given up leaves the game for good.
 - A swap moves over as many pieces as have a place, a bought one first, and returns the rest. It
   prints the new page if that completes it. It neither uses the purchase nor gives it back, and
   changes no rival's page, pieces or coins.
-- No turn begins in a jammed shop, and while a page is open, somebody has a safe pick.
-- Every move that the program makes for a rival is a safe pick, if it has one. With none, it buys
-  exactly when a safe purchase would print its page, or it has one and may not wait. A rival jams only
-  when it has no safe pick and no safe purchase, and may not wait.
+- No turn begins in a jammed shop. While a page is open, somebody has a safe pick, which is one that
+  doesn't jam.
+- A rival takes a safe pick whenever it has one. With none, it makes a safe purchase if that prints
+  its page or it can't wait again, and it buys at no other time. It jams only when it has no safe pick
+  and no safe purchase, and can't wait again.
 - A printer with a page may pick any piece that it needs and the case has. They're refused a wait
-  exactly when there's such a piece, and they waited on their last turn with one there too.
+  exactly when they have a piece to pick, and also waited with one to pick on their last turn.
 - Each move passes the turn on, from you to Seokchan to Daldam. A refused move changes nothing.
-- Each page of the manuscript is dealt once. A printer with no page has three to choose from. They
-  get the one that they chose, and it leaves the offers for good.
-- The ledger counts a turn against another printer exactly when the one whose turn it was had no
-  safe pick, and the other held a character that the case had too few of for their page. If a
-  printer has a page and no safe pick, there's always such a holder.
-- The game is over exactly when 12 pages are printed, and the leaders are those with the most coins.
+- No page is dealt twice. A printer with no page has three to choose from. They get the one that they
+  chose, and it leaves the offers for good.
+- A turn counts as blocked exactly when its printer begins it with a page and no safe pick. The ledger
+  blames just those others who hold a character that the case has too few of for that page, and
+  there's always at least one.
+- The book is finished exactly when 12 pages are printed, and the leaders are those with the most
+  coins.
 
-The proofs stop at the game's state. They don't say which move a typed line stands for, or that
-what's printed matches the state.
+The proofs stop at the game's state. They don't say that you're asked whenever you have a move to
+choose, which move a typed line stands for, or that what's printed matches the state. Those are only
+tested.
 
 ## What's only tested
 - Reading commands, and all that's printed, including who is named as the winner, and who is said to
