@@ -421,3 +421,17 @@ test "a rival who could safely buy a sky or the bell buys the sky" with scenario
     == 0 of 12 pages printed. Coins: You 0, Seokchan 1, Daldam -1 ==
     """)
 }
+
+test "q only says how to leave, and the game goes on until quit" with scenarios {
+  printed = transcript("2\nsky\npine\npine\nswap 1\nq\nQ\n1\nquit\nsky\n", seed: 4)
+  expect printed.contains("""
+    Claim a page, 1 to 3.
+    To leave the game, type quit.
+    Claim a page, 1 to 3.
+    To leave the game, type quit.
+    Claim a page, 1 to 3.
+    You claim "The Evening Bell": sky pine bell.
+    """)
+  expect text_after(printed, "\nLedger").contains("\nYou           1       3      0     0      3  ")
+  expect printed.ends_with("\nYou leave the book unfinished.\n")
+}
