@@ -42,6 +42,9 @@ pub const help = """
   """
 
 pub fn parse(line: Str) -> Command? {
+  // Leaving takes the whole word, since nothing is saved.
+  claim (result is some(:quit)) == (line.lower_ascii().words().list() is ["quit"])
+
   lowered = line.lower_ascii()
   match lowered.words().list() {
     [] | ["look"] => :look

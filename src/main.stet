@@ -31,6 +31,12 @@ fn players_turn(edit game: Game, edit input: io.Reader) -> Bool {
     if result { game.turn == :seokchan } else { game == old game }
   }
 
+  // The player leaves exactly when they ask to, or their input ends.
+  claim if succeeds {
+    (not result)
+      == (last io.Reader.read_line returned none or last command.parse returned some(:quit))
+  }
+
   before = game.shop
   has_choice = game.has_pick() or not before.sales(:you).is_empty() or game.player_can_swap()
   if before.has_page(:you) and not has_choice {
@@ -69,6 +75,11 @@ fn rivals_turn(edit game: Game) {
 }
 
 fn main() -> u8 {
+  // A game that has begun goes on until the book is finished or the player leaves.
+  claim if succeeds {
+    Game.shuffled never called or Game.is_over returned true or players_turn returned false
+  }
+
   options = cli.read<Options>("typecase") catch e { return cli.report(e) }
   seed = options.seed else Random.below(1_000_000)
   Console.print("{command.help}\n\nTo play these pages again, start with --seed {seed}.")
