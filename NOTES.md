@@ -27,6 +27,8 @@
 13. A bought piece isn't sold again until it has been back in the case.
 14. There's at most one swap in a game, and it's the player's.
 15. A swap changes no rival's page, pieces or coins.
+16. Only `quit` or the end of input leaves a game unfinished, and a refusal or a hint never costs a
+    turn or a coin.
 
 ## Other rules
 - The player goes first.
@@ -52,5 +54,5 @@
 - A jam's report names only the type that each stuck printer can't do without, and not what a
   printer who can finish will give back. If either of two holders would do, it says "or".
 - Pages that are open when the book is finished pay nothing. Printers with equal coins tie.
-- A mistyped or refused command doesn't cost the turn, and a blank line shows the shop again.
+- A mistyped command doesn't cost the turn, and a blank line shows the shop again.
 - Quitting, or the end of input, prints the ledger and names no winner. Nothing is saved.

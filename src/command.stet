@@ -6,7 +6,7 @@ import ./shop { Printer }
 import ./story
 import ./view { name }
 
-pub type Command = play(Move) | look | ledger | help | quit
+pub type Command = play(Move) | look | ledger | help | how_to_quit | quit
 
 pub const help = """
   THE SHARED TYPE CASE
@@ -50,7 +50,8 @@ pub fn parse(line: Str) -> Command? {
     [] | ["look"] => :look
     ["ledger"] => :ledger
     ["help" | "?"] => :help
-    ["quit" | "q"] => :quit
+    ["q"] => :how_to_quit
+    ["quit"] => :quit
     ["wait" | "w"] => :play(:wait)
     ["claim", number] => :play(try parse_claim(number))
     ["pick", label] => :play(try parse_pick(label))

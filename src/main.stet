@@ -53,6 +53,7 @@ fn players_turn(edit game: Game, edit input: io.Reader) -> Bool {
       some(:look) => print_board(game)
       some(:ledger) => Console.print(view.ledger_table(game.ledger))
       some(:help) => Console.print(command.help)
+      some(:how_to_quit) => Console.print("To leave the game, type quit.")
       some(:quit) => return false
       some(:play(move)) => {
         outcome = game.play(move) catch refusal {
