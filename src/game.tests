@@ -1,4 +1,4 @@
-import ./fixtures { game_with, page_of }
+import ./fixtures { every_move, game_with, page_of }
 
 test "a claimed page is replaced from the manuscript" {
   var game = Game.new(pages.manuscript)
@@ -144,13 +144,7 @@ test "a swap that jams is fined, and isn't given back" {
 }
 
 test "in any game there's a legal move, and somebody to blame for a blocked turn" (seed: Int) {
-  var moves: List<Move> = [:wait, :claim_page(0), :claim_page(1), :claim_page(2)]
-  for at in 0..3 { moves.push(:swap_page(at)) }
-  for character in Character.all {
-    moves.push(:pick(character))
-    for seller in Printer.all { moves.push(:buy(character, seller)) }
-  }
-
+  moves = every_move()
   var game = Game.shuffled(seed), rng = random.stream(seed, 1)
   for _ in 0..300 {
     if game.is_over() { break }

@@ -1,5 +1,6 @@
 // These tests run the real main on a simulated machine.
 import server/scenarios { run_command }
+import ./fixtures { random_turns, wide_lines }
 
 // Seed 3 first offers Five Peaks, The Evening Bell and The Lantern Feast.
 fn transcript(input: Str, seed: Int = 3) -> Text {
@@ -482,4 +483,23 @@ test "an entry that doesn't fit goes on whole under Blocked" with scenarios {
     Daldam        0       0      1     0      1  Seokchan for 1 turn
     Pick a piece
     """)
+}
+
+// What the player types for the move, which is nothing if they wait without being asked.
+fn typing(before: Game, move: game.Move) -> Text {
+  match move {
+    :claim_page(at) => "claim {at + 1}\n"
+    :pick(character) => "pick {character.name}\n"
+    :buy(character, seller) => "buy {character.name} {seller?.name else ""}\n"
+    :swap_page(at) => "swap {at + 1}\n"
+    :wait if fixtures.every_move().count(each => before.refusal(each) is none) > 1 => "wait\n"
+    :wait => ""
+  }
+}
+
+test "no line of a whole game passes 80 columns" (seed: Int) with scenarios {
+  input = random_turns(seed).map(((before, move)) => typing(before, move)).join("")
+  printed = transcript(input, seed)
+  expect printed.contains("The book is finished.")
+  expect wide_lines(printed) == []
 }
