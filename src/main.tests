@@ -256,11 +256,13 @@ test "a rival who could wait buys to print, and the seller's pass stays used" wi
 
     == 1 of 12 pages printed. Coins: You 2, Seokchan 0, Daldam 2 ==
                Page                 Pays  Holds            Needs
-    You        The Royal Barge         8  sky              sky (river) (river) bell king
+    You        The Royal Barge         8  sky              sky (river) (river) bell
+                                                           king
     Seokchan   The King's Crossing     5  sky river river  king
     Daldam     -
     On offer:
-      1        The King in Exile       6  -                (river) pine moon moon king
+      1        The King in Exile       6  -                (river) pine moon moon
+                                                           king
       2        Harvest Night           5  sky              pine pine moon moon
       3        Moon and Reflection     4  sky              (river) moon moon
     In the case: sky pine pine moon moon bell king
@@ -341,7 +343,8 @@ test "the next page brings back neither the swap nor the page given up" with sce
     Daldam     -
     On offer:
       1        Moon and Reflection     4                  sky river moon (moon)
-      2        The Long Way Home       6                  sky river river pine (pine) moon
+      2        The Long Way Home       6                  sky river river pine
+                                                          (pine) moon
       3        The Hermit's Hut        4                  river pine (pine) moon
     """)
   expect text_after(printed, `You claim "Moon and Reflection"`).contains("You've already swapped")
@@ -404,7 +407,8 @@ test "a swap that completes its page prints it at once" with scenarios {
     """)
   expect printed.contains("""
       1        The Evening Bell      4                     (sky) pine (bell)
-      2        The King in Exile     6                     river pine (moon) (moon) (king)
+      2        The King in Exile     6                     river pine (moon) (moon)
+                                                           (king)
       3        The Hermit's Hut      4                     river pine pine (moon)
     In the case: river river pine pine
     Claim a page, 1 to 3.
@@ -454,7 +458,6 @@ test "pieces that don't fit go on under Needs" with scenarios {
                                                                     (king)
       3        Rain on the Han        5  -                          sky sky (river)
                                                                     (river) (pine)
-                                                                    (pine)
     In the case: sky sky sky
     """)
 }

@@ -1,7 +1,7 @@
 // The tables that the player reads: the shop, the pages on offer and the ledger.
-import unicode
 import ./font { Character }
 import ./game { Game, book_pages }
+import ./layout { Row }
 import ./ledger { Ledger }
 import ./pages { Page }
 import ./shop { OpenPage, Printer, Shop }
@@ -19,7 +19,7 @@ pub fn labels(pieces: [Character]) -> Text {
 }
 
 // A label for each piece that's needed, in brackets if the case can't supply it.
-fn needs(shop: Shop, needed: fn(Character) -> Int) -> Text {
+fn needs(shop: Shop, needed: fn(Character) -> Int) -> List<Text> {
   var words = List<Text>()
   for character in Character.all {
     for nth in 1..=needed(character) {
@@ -29,7 +29,7 @@ fn needs(shop: Shop, needed: fn(Character) -> Int) -> Text {
     }
   }
 
-  if words.is_empty() { "-" } else { words.join(" ") }
+  if words.is_empty() { ["-"] } else { words }
 }
 
 // The labels of a page's pieces, with a star on the one that was bought.
@@ -46,62 +46,67 @@ fn purchases_used(shop: Shop) -> Text {
   "\nPurchase used: {buyers.map(name).join(", ")}. A bought piece* isn't for sale."
 }
 
-fn bench_row(shop: Shop, printer: Printer) -> List<Text> {
-  open = shop.bench(printer) else return [name(printer), "-"]
-  lacking = needs(shop, character => shop.lacks(printer, character))
-  [name(printer), open.page.title, "{open.page.pay()}", holdings(open), lacking]
+fn bench_row(shop: Shop, printer: Printer) -> Row {
+  open = shop.bench(printer) else return Row { cells: [name(printer), "-"] }
+  Row {
+    cells: [name(printer), open.page.title, "{open.page.pay()}", holdings(open)],
+    entries: needs(shop, character => shop.lacks(printer, character)),
+  }
 }
 
 // An offer holds the pieces that a swap would move over to it, if the player has a page.
-fn offer_row(shop: Shop, number: Int, page: Page) -> List<Text> {
+fn offer_row(shop: Shop, number: Int, page: Page) -> Row {
   moved = shop.bench(:you).map(open => holdings(open.moved_to(page))) else ""
   lacking = needs(shop, c => max(c.count_in(page.text) - shop.held(:you, c), 0))
-  ["  {number}", page.title, "{page.pay()}", moved, lacking]
+  Row { cells: ["  {number}", page.title, "{page.pay()}", moved], entries: lacking }
 }
 
 // The pages on offer are listed only when the player can take one.
 pub fn board(game: Game) -> Text {
-  var rows: List<List<Text>> = [["", "Page", "Pays", "Holds", "Needs"]]
+  var rows: List<Row> = [Row { cells: ["", "Page", "Pays", "Holds"], entries: ["Needs"] }]
   for printer in Printer.all { rows.push(bench_row(game.shop, printer)) }
   if not game.shop.has_page(:you) or game.player_can_swap() {
-    rows.push(["On offer:"])
+    rows.push(Row { cells: ["On offer:"] })
     for at, page in game.offers() { rows.push(offer_row(game.shop, at + 1, page)) }
   }
 
   purses = Printer.all.map(printer => "{name(printer)} {game.ledger.account(printer).coins()}")
   [
     "== {game.ledger.pages_printed()} of {book_pages} pages printed. Coins: {purses.join(", ")} ==",
-    unicode.format_table(rows, [:left, :left, :right]).trim_end(),
+    layout.tabulate(rows, [:left, :left, :right]),
     "In the case: {labels(game.shop.case)}",
   ].join("\n") + purchases_used(game.shop)
 }
 
 pub fn ledger_table(ledger: Ledger) -> Text {
-  var rows: List<List<Text>> = [["Ledger", "Pages", "Earned", "Trade", "Jams", "Coins", "Blocked"]]
+  var rows: List<Row> = [
+    Row { cells: ["Ledger", "Pages", "Earned", "Trade", "Jams", "Coins"], entries: ["Blocked"] },
+  ]
   for printer in Printer.all {
     account = ledger.account(printer)
-    rows.push([
+    cells: List<Text> = [
       name(printer),
       "{account.pages}",
       "{account.earned}",
       "{account.trade}",
       "{account.jams}",
       "{account.coins()}",
-      victims(ledger, printer),
-    ])
+    ]
+    rows.push(Row { cells, entries: victims(ledger, printer) })
   }
 
-  unicode.format_table(rows, [:left, :right, :right, :right, :right, :right]).trim_end()
+  layout.tabulate(rows, [:left, :right, :right, :right, :right, :right])
 }
 
-fn victims(ledger: Ledger, holder: Printer) -> Text {
+fn victims(ledger: Ledger, holder: Printer) -> List<Text> {
   var entries = List<Text>()
   for printer in Printer.all {
     turns = ledger.times_blocked(holder, printer)
     if turns > 0 {
+      if edit entries.last() is some(previous) { previous.add(",") }
       entries.push("{name(printer)} for {turns.with_noun("turn", "turns")}")
     }
   }
 
-  if entries.is_empty() { "nobody" } else { entries.join(", ") }
+  if entries.is_empty() { ["nobody"] } else { entries }
 }
