@@ -29,6 +29,8 @@
 15. A swap changes no rival's page, pieces or coins.
 16. Only `quit` or the end of input leaves a game unfinished, and a refusal or a hint never costs a
     turn or a coin.
+17. No line of a game is wider than 80 columns, with a hanja counting as two, and the board still
+    shows every piece.
 
 ## Other rules
 - The player goes first.
@@ -56,3 +58,7 @@
 - Pages that are open when the book is finished pay nothing. Printers with equal coins tie.
 - A mistyped command doesn't cost the turn, and a blank line shows the shop again.
 - Quitting, or the end of input, prints the ledger and names no winner. Nothing is saved.
+- What doesn't fit under Needs or Blocked goes on under that heading, on the next line. A label or an
+  entry is never split, and an entry keeps its comma.
+- Other text breaks between sentences where that's enough, and else between words. "JAM!" stays with
+  the sentence after it.

@@ -43,3 +43,18 @@ fn room_for_entries(rows: [Row]) -> Int {
 
   screen_columns - widths.sum(width => width + 2)
 }
+
+// Breaks each line that's too wide between sentences where that's enough, and else between words.
+pub fn wrap(text: Str) -> Text { text.split('\n').map(line => wrap_line(line)).join("\n") }
+
+fn wrap_line(line: Str) -> Text {
+  if display_width(line) <= screen_columns { return line }
+  fill(sentences(line), screen_columns)
+    .flat_map(part => fill(part.split(' ').map(word => "{word}"), screen_columns))
+    .join("\n")
+}
+
+// Only a full stop ends one, so that "JAM!" stays with the sentence that explains it.
+fn sentences(line: Str) -> List<Text> {
+  line.replace(". ", ".\n").lines().map(sentence => "{sentence}")
+}

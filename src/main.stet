@@ -5,6 +5,7 @@ import cli
 import io
 import ./command
 import ./game { Game, Refusal }
+import ./layout
 import ./rival
 import ./story
 import ./view
@@ -19,7 +20,12 @@ Options is cli.Cli
 // However a rival's move reaches the game, it follows the rivals' rules.
 claim before Game.play(game, move) { game.turn == :you or rival.follows_the_rules(game, move) }
 
-fn print_board(game: Game) { Console.print("\n{view.board(game)}") }
+// All that a game prints is fitted to the terminal.
+claim never uses Stdout except [say, cli.read, cli.report]
+
+fn say(text: Str) { Console.print(layout.wrap(text)) }
+
+fn print_board(game: Game) { say("\n{view.board(game)}") }
 
 // Asks until the player has made a move. Returns false if they leave instead.
 fn players_turn(edit game: Game, edit input: io.Reader) -> Bool {
@@ -40,28 +46,28 @@ fn players_turn(edit game: Game, edit input: io.Reader) -> Bool {
   before = game.shop
   has_choice = game.has_pick() or not before.sales(:you).is_empty() or game.player_can_swap()
   if before.has_page(:you) and not has_choice {
-    Console.print(story.turn(before, :you, game.play(:wait)))
+    say(story.turn(before, :you, game.play(:wait)))
     return true
   }
 
   print_board(game)
   loop {
-    Console.print(command.prompt(game))
+    say(command.prompt(game))
     line = input.read_line() else return false
     match command.parse(line.utf8_lossy()) {
-      none => Console.print("That isn't a command. Type help to list them.")
+      none => say("That isn't a command. Type help to list them.")
       some(:look) => print_board(game)
-      some(:ledger) => Console.print(view.ledger_table(game.ledger))
-      some(:help) => Console.print(command.help)
-      some(:how_to_quit) => Console.print("To leave the game, type quit.")
+      some(:ledger) => say(view.ledger_table(game.ledger))
+      some(:help) => say(command.help)
+      some(:how_to_quit) => say("To leave the game, type quit.")
       some(:quit) => return false
       some(:play(move)) => {
         outcome = game.play(move) catch refusal {
-          Console.print(command.explain(game, refusal))
+          say(command.explain(game, refusal))
           continue
         }
 
-        Console.print(story.turn(before, :you, outcome))
+        say(story.turn(before, :you, outcome))
         return true
       }
     }
@@ -72,7 +78,7 @@ fn rivals_turn(edit game: Game) {
   proved require not game.is_over() and game.turn != :you
 
   before = game
-  Console.print(story.turn(before.shop, before.turn, rival.take_turn(edit game)))
+  say(story.turn(before.shop, before.turn, rival.take_turn(edit game)))
 }
 
 fn main() -> u8 {
@@ -83,7 +89,7 @@ fn main() -> u8 {
 
   options = cli.read<Options>("typecase") catch e { return cli.report(e) }
   seed = options.seed else Random.below(1_000_000)
-  Console.print("{command.help}\n\nTo play these pages again, start with --seed {seed}.")
+  say("{command.help}\n\nTo play these pages again, start with --seed {seed}.")
 
   var game = Game.shuffled(seed), input = io.stdin()
   while not game.is_over() {
@@ -94,9 +100,7 @@ fn main() -> u8 {
     }
   }
 
-  Console.print("\n{view.ledger_table(game.ledger)}")
-  Console.print(
-    if game.is_over() { story.ending(game.ledger) } else { "You leave the book unfinished." }
-  )
+  say("\n{view.ledger_table(game.ledger)}")
+  say(if game.is_over() { story.ending(game.ledger) } else { "You leave the book unfinished." })
   0
 }

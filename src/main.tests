@@ -98,7 +98,7 @@ test "look, ledger and help print again, and don't cost the turn" with scenarios
 test "holding the king prints the page, while a stalled rival buys its last piece" with scenarios {
   printed = transcript("claim 1\npick king\nmoon\np\nr\ns\n")
   expect printed.contains(`You pick a sky. "Five Peaks" is printed, for 6 coins: 天月松江王`)
-  expect printed.contains(`Daldam buys bell from Seokchan for 2 coins. "The Evening Bell" is`)
+  expect printed.contains("Daldam buys bell from Seokchan for 2 coins.\n\"The Evening Bell\" is")
   expect printed.contains("== 2 of 12 pages printed. Coins: You 6, Seokchan 2, Daldam 2 ==")
 }
 
@@ -200,7 +200,8 @@ test "a player who can't wait again buys their way out of a fine" with scenarios
 test "a purchase that jams costs its price and the fine, and isn't given back" with scenarios {
   printed = transcript("1\nmoon\nbuy river from daldam\nbuy river\n", seed: 309)
   expect printed.contains("""
-    You buy river from Daldam for 1 coin. JAM! No order of finishing the pages works.
+    You buy river from Daldam for 1 coin.
+    JAM! No order of finishing the pages works.
       You need river from Seokchan.
       Seokchan needs river from you.
       Daldam needs river from you or Seokchan.
@@ -221,7 +222,7 @@ test "a purchase that jams costs its price and the fine, and isn't given back" w
 test "a purchase needs a page, and can print it" with scenarios {
   printed = transcript("buy pine\n1\nsky\nb\nbuy pine\n", seed: 2)
   expect printed.contains("You have no page yet.\nClaim a page, 1 to 3.\nYou claim")
-  expect printed.contains(`You buy pine from Seokchan for 1 coin. "The Evening Bell" is printed`)
+  expect printed.contains("You buy pine from Seokchan for 1 coin.\n\"The Evening Bell\" is printed")
   expect printed.contains("""
     Ledger    Pages  Earned  Trade  Jams  Coins  Blocked
     You           1       4     -1     0      3  nobody
@@ -252,7 +253,8 @@ test "a rival waits while it may, and then buys a piece that can't be bought bac
 
 test "a rival who could wait buys to print, and the seller's pass stays used" with scenarios {
   expect transcript("1\nbell\nsky\nwait\n", seed: 1).contains("""
-    Daldam buys bell from you for 2 coins. "The Evening Bell" is printed, for 4 coins: 天松鐘
+    Daldam buys bell from you for 2 coins.
+    "The Evening Bell" is printed, for 4 coins: 天松鐘
 
     == 1 of 12 pages printed. Coins: You 2, Seokchan 0, Daldam 2 ==
                Page                 Pays  Holds            Needs
@@ -299,7 +301,8 @@ test "a purchase from the wrong printer is refused, and doesn't cost the turn" w
 test "a swap can jam the shop, which costs the fine and the type that moved over" with scenarios {
   rest = text_after(transcript("1\nriver\nswap 1\nswap 1\n", seed: 0), "You swap ")
   expect rest.starts_with("""
-    "Moon and Reflection" for "The Long Way Home": sky river river pine pine moon.
+    "Moon and Reflection" for "The Long Way Home": sky river river pine
+    pine moon.
     JAM! No order of finishing the pages works.
       You need river from Seokchan.
     """)
