@@ -509,3 +509,57 @@ test "no line of a whole game passes 80 columns" (seed: Int) with scenarios {
   expect printed.contains("The book is finished.")
   expect wide_lines(printed) == []
 }
+
+// What's printed for the line, after these moves. The prompt that was there has to follow at once,
+// and the ledger has to be as it was.
+fn answer_to(line: Str, moves: Str, seed: Int) -> Text {
+  (before, some(ledger)) = transcript(moves, seed).cut_text("\nLedger") else panic("a game ends so")
+  after = text_after(transcript("{moves}{line}\n", seed), before)
+  expect after.ends_with("\nLedger{ledger}")
+
+  lines = after.cut_text("\nLedger").0.lines()
+  prompt_at = lines.find_where(each => each.starts_with("Pick a") or each.starts_with("Claim a"))
+    else panic("the player is asked again")
+  expect before.ends_with("{lines[prompt_at..].join("\n")}\n")
+  lines[..prompt_at].join("\n")
+}
+
+test "a purchase can be typed as the prompt words it" with scenarios {
+  printed = transcript("2\nsky\nbuy river from Daldam for 1 {each("coin", "coins")}\n", seed: 11)
+  expect printed == transcript("2\nsky\nbuy river from Daldam\n", seed: 11)
+  expect printed.contains("""
+    You buy river from Daldam for 1 coin.
+    Seokchan picks a sky.
+    Daldam picks the last river.
+
+    == 0 of 12 pages printed. Coins: You -1, Seokchan 0, Daldam 1 ==
+    """)
+}
+
+test "a wrong price is corrected only if the purchase is allowed" with scenarios {
+  (line, answer) = each(
+    ("buy king from Seokchan for 1 coin", "A king costs 2 coins."),
+    ("buy river from Daldam for 2 coins", "A river costs 1 coin."),
+    ("buy river from Seokchan for 2 coins", "Seokchan holds no river."),
+    ("buy river from Seokchan for 1 coin", "Seokchan holds no river."),
+  )
+  expect answer_to(line, "2\nsky\n", 11) == answer
+}
+
+test "a swap with no number gets a hint, or else the refusal that any swap would" with scenarios {
+  (moves, seed, answer) = each(
+    ("2\nsky\n", 11, "To swap, type swap and the offer's number."),
+    ("", 11, "You have no page yet."),
+    ("2\nsky\npine\npine\nswap 1\n", 4, "You have no page yet."),
+    ("2\nsky\nbuy river\nswap 1\n", 11, "You've already swapped a page in this game."),
+  )
+  expect answer_to(each("swap", "swap your page"), moves, seed) == answer
+}
+
+test "a second claim is refused, with the hint only while the player may swap" with scenarios {
+  line = each("2", "claim 2")
+  expect answer_to(line, "2\nsky\n", 11)
+    == "Finish your page before you claim another.\nTo swap, type swap and the offer's number."
+  expect answer_to(line, "2\nsky\nbuy river\nswap 1\n", 11)
+    == "Finish your page before you claim another."
+}
