@@ -1,4 +1,4 @@
-import ./fixtures { game_with }
+import ./fixtures { game_with, random_turns }
 
 test "each character can be picked by its label or its first letter" {
   character = each(Character.all)
@@ -57,4 +57,26 @@ test "once the swap is used, neither the prompt nor a refused wait suggests it" 
   )
   expect explain(game, :must_pick) == "You waited last turn, so now you have to {choices}."
   expect not prompt(game).contains("swap")
+}
+
+// What each of the prompt's further lines offers, such as "buy king from Daldam for 2 coins".
+fn offered(played: Game) -> List<Text> {
+  prompt(played)
+    .lines()
+    .filter_map(line => line.strip_prefix("Or "))
+    .map(offer => "{offer.trim_suffix(".").cut(',').0}")
+}
+
+test "each purchase or swap in a prompt is a command, and a purchase buys what it says" (
+  seed: Int,
+) {
+  for (before, _) in random_turns(seed) {
+    for words in offered(before) {
+      expect parse(words) is not none
+      terms = words.strip_prefix("buy ") else continue
+      some(:play(move)) = parse(words) else panic("a listed purchase is a move")
+      var after = copy before
+      expect after.play(move) is :bought(sale, _) and story.terms(sale) == terms
+    }
+  }
 }
