@@ -31,12 +31,18 @@
     turn or a coin.
 17. No line of a game is wider than 80 columns, with a hanja counting as two, and the board still
     shows every piece.
+18. Every purchase that the prompt lists can be made by typing its words, from "buy" to "coin" or
+    "coins".
 
 ## Other rules
 - The player goes first.
 - A printer has one page at a time, and can give it up only by the player's swap, even after a jam.
   One with no page has to spend their turn claiming one of the three on offer.
-- A bare number is always a claim, and never a swap.
+- A bare number is always a claim, and never a swap. While the player may swap, a refused claim,
+  whether `2` or `claim 2`, is followed by a hint on how to swap.
+- `swap` and `swap your page` get that hint too, or else the refusal that `swap 1` would.
+- A price can follow only the long form of a purchase, with `from` and the seller. A wrong one is
+  corrected if the purchase is allowed, and otherwise makes no difference to the refusal.
 - A swap's printing or jam is told on a line of its own, after any pieces that had no place.
 - Of its safe picks, a rival takes the character that's in shortest supply for the open pages, then
   the one that leaves the others the fewest safe picks, and then the one with fewest in the case.

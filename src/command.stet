@@ -2,11 +2,14 @@
 import ./font { Character }
 import ./game { Game, Move, Refusal, book_pages }
 import ./ledger { fine }
-import ./shop { Printer }
+import ./shop { Printer, Sale }
 import ./story
 import ./view { name }
 
-pub type Command = play(Move) | look | ledger | help | how_to_quit | quit
+pub type Command = play(Move) | slip(Slip) | look | ledger | help | quit
+
+// A line that's nearly a command. It gets an answer, and changes nothing.
+pub type Slip = short_quit | unnumbered_swap | wrong_price(Sale)
 
 pub const help = """
   THE SHARED TYPE CASE
@@ -50,7 +53,7 @@ pub fn parse(line: Str) -> Command? {
     [] | ["look"] => :look
     ["ledger"] => :ledger
     ["help" | "?"] => :help
-    ["q"] => :how_to_quit
+    ["q"] => :slip(:short_quit)
     ["quit"] => :quit
     ["wait" | "w"] => :play(:wait)
     ["claim", number] => :play(try parse_claim(number))
@@ -58,6 +61,9 @@ pub fn parse(line: Str) -> Command? {
     ["buy", label] => :play(:buy(try parse_character(label), none))
     ["buy", label, seller] | ["buy", label, "from", seller] =>
       :play(:buy(try parse_character(label), try parse_printer(seller)))
+    ["buy", label, "from", seller, "for", price, "coin" | "coins"] =>
+      parse_terms(label, seller, price)
+    ["swap"] | ["swap", "your", "page"] => :slip(:unnumbered_swap)
     ["swap", number] => :play(try parse_swap(number))
     [word] => :play(try (parse_claim(word) else parse_pick(word)))
     else => none
@@ -67,6 +73,13 @@ pub fn parse(line: Str) -> Command? {
 fn parse_claim(word: Str) -> Move? {
   number = try Size.of(try word.to_int())
   :claim_page(number - 1)
+}
+
+fn parse_terms(label: Str, seller: Str, price: Str) -> Command? {
+  sale = Sale { character: try parse_character(label), seller: try parse_printer(seller) }
+  amount = try price.to_int()
+  if amount != sale.character.price { return :slip(:wrong_price(sale)) }
+  :play(:buy(sale.character, sale.seller))
 }
 
 fn parse_swap(word: Str) -> Move? {
@@ -111,9 +124,30 @@ table instead_of_waiting(can_buy: Bool, can_swap: Bool) -> Str {
   true  | true  => "pick, buy or swap"
 }
 
+const swap_hint = "To swap, type swap and the offer's number."
+
+// If the move that was meant would be refused anyway, the refusal takes the place of the hint.
+pub fn explain_slip(game: Game, slip: Slip) -> Text {
+  match slip {
+    :short_quit => "To leave the game, type quit."
+    :unnumbered_swap => {
+      refusal = game.refusal(:swap_page(0)) else return swap_hint
+      explain(game, refusal)
+    }
+    :wrong_price(Sale { character, seller }) => {
+      refusal = game.refusal(:buy(character, seller))
+        else return "A {character.name} costs {story.coins(character.price)}."
+      explain(game, refusal)
+    }
+  }
+}
+
 pub fn explain(game: Game, refusal: Refusal) -> Text {
   match refusal {
-    :has_page => "Finish your page before you claim another."
+    :has_page => {
+      hint = if game.player_can_swap() { "\n{swap_hint}" } else { "" }
+      "Finish your page before you claim another.{hint}"
+    }
     :has_no_page => "You have no page yet."
     :not_on_offer => "No page on offer has that number."
     :not_needed(character) => "Your page has no empty place for a {character.name}."

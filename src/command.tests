@@ -15,6 +15,21 @@ test "a purchase may use initials, and leave out `from` or the seller" {
   expect parse("buy b") == :play(:buy(:bell, none))
 }
 
+test "a purchase that names a price is a move only at the right one" {
+  sale = Sale { character: each(Character.all), seller: :daldam }
+  price = each(-1, 0, 1, 2, 3)
+  command = parse("buy {sale.character.name} from Daldam for {price} {each("coin", "COINS")}")
+  if price == (if sale.character is :king | :bell { 2 } else { 1 }) {
+    expect command == :play(:buy(sale.character, :daldam))
+  } else {
+    expect command == :slip(:wrong_price(sale))
+  }
+}
+
+test "a mistyped price isn't taken as one that was left out" {
+  expect parse("buy river from daldam for {each("", "1", "coin", "a coin", "1 coin more")}") is none
+}
+
 test "a mistyped seller isn't taken as one that was left out" {
   expect parse(each("buy", "buy d", "buy river from", "buy river dalda", "buy r to d", "b r d"))
     is none
@@ -23,7 +38,8 @@ test "a mistyped seller isn't taken as one that was left out" {
 test "a swap takes any number, for the game to judge, and has no short form" {
   number = each(-1, 0, 2, 4)
   expect parse(each("swap {number}", " SWAP  {number}")) == :play(:swap_page(number - 1))
-  expect parse(each("swap", "swap sky", "swap 1 2", "s 2", "swap -9223372036854775808")) is none
+  expect parse(each("swap", "Swap your page")) == :slip(:unnumbered_swap)
+  expect parse(each("swap sky", "swap 1 2", "s 2", "swap -9223372036854775808")) is none
 }
 
 test "anything else is no command" {

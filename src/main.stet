@@ -59,7 +59,7 @@ fn players_turn(edit game: Game, edit input: io.Reader) -> Bool {
       some(:look) => print_board(game)
       some(:ledger) => say(view.ledger_table(game.ledger))
       some(:help) => say(command.help)
-      some(:how_to_quit) => say("To leave the game, type quit.")
+      some(:slip(slip)) => say(command.explain_slip(game, slip))
       some(:quit) => return false
       some(:play(move)) => {
         outcome = game.play(move) catch refusal {

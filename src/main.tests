@@ -47,6 +47,7 @@ test "each refusal gives its own reason, and a pick gives the pass back" with sc
   printed = transcript("1\n1\nbell\nwait\nking\nwait\nsky\nwait\n")
   expect printed.contains("""
     Finish your page before you claim another.
+    To swap, type swap and the offer's number.
     Pick a piece: sky, river, pine, moon, king. Or wait.
     Or swap your page, 1 to 3.
     Your page has no empty place for a bell.

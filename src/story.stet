@@ -12,7 +12,7 @@ fn does(printer: Printer, verb: Str) -> Text {
   if printer == :you { "You {verb}" } else { "{name(printer)} {verb}s" }
 }
 
-fn coins(amount: Int) -> Text { amount.with_noun("coin", "coins") }
+pub fn coins(amount: Int) -> Text { amount.with_noun("coin", "coins") }
 
 fn whom(printer: Printer) -> Str {
   if printer == :you { "you" } else { name(printer) }
