@@ -564,3 +564,15 @@ test "a second claim is refused, with the hint only while the player may swap" w
   expect answer_to(line, "2\nsky\nbuy river\nswap 1\n", 11)
     == "Finish your page before you claim another."
 }
+
+test "a jam that a purchase could have cleared is fined, as the opening and help both say"
+    with scenarios {
+  printed = transcript("1\nriver\nwait\nmoon\nhelp\n", seed: 28)
+  expect text_after(printed, "JAM!").contains("Coins: You -3, Seokchan 0, Daldam 4")
+
+  about_jams = printed.split_text("\n\n").filter(part => part.contains("you've jammed the shop"))
+  expect about_jams.size == 2
+  for paragraph in about_jams {
+    expect paragraph.contains("Purchases and swaps still to come don't count as a way to finish.")
+  }
+}
