@@ -49,8 +49,6 @@
 - A rival with no safe pick buys if that prints its page or it can't wait again, but never where that
   jams. It chooses the seller with fewer coins, then the one whose turn comes sooner after its own,
   and then the first of sky, river, pine, moon, bell and king.
-- Purchases that are still to be made don't count as a way to finish, so a jam is declared even if a
-  stuck printer could have bought their way out.
 - A fine can leave a printer in debt.
 - A player who has swapped, and has nothing to pick and nothing to buy, waits without being asked. One
   whose only purchases would jam is still asked.

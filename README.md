@@ -28,7 +28,8 @@ king. That's no jam, since the pages can be finished with yours first.
 
 - A page's last piece prints it. You're paid, and its type goes back to the case.
 - If your pick leaves no order in which all of the open pages can be finished, you've jammed the
-  shop. You pay 3 coins and return your type. The game doesn't warn you.
+  shop. You pay 3 coins and return your type. The game doesn't warn you. Purchases and swaps still
+  to come don't count as a way to finish.
 - You can't wait twice running while the case has a piece that you need. So if you hold out long
   enough, you can force a rival to jam, and they can do the same to you.
 - Whoever is richest when 12 pages are printed wins.

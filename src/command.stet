@@ -23,6 +23,7 @@ pub const help = """
   If your pick leaves no order in which all of the open pages can be finished,
   you've jammed the shop: you pay {fine} coins and return your type. You may wait
   instead, but not twice running while the case has a piece that you need.
+  Purchases and swaps still to come don't count as a way to finish.
 
   Once for each page, you may spend a turn buying a piece that's in brackets
   from another's page, and rivals may buy from yours. It costs 1 coin, or 2 for
