@@ -576,3 +576,12 @@ test "a jam that a purchase could have cleared is fined, as the opening and help
     expect paragraph.contains("Purchases and swaps still to come don't count as a way to finish.")
   }
 }
+
+test "a second purchase is refused in words that are true, swap or no swap" with scenarios {
+  (line, moves, seed) = each(
+    ("buy moon", "2\nsky\nbuy river from Daldam for 1 coin\nswap 1\n", 11),
+    ("buy river", "1\nmoon\nbuy river from Daldam\n", 309),
+  )
+  expect answer_to(line, moves, seed)
+    == "You've used your purchase. It comes back when you next claim a page."
+}
