@@ -1,4 +1,6 @@
-import ./fixtures { game_with, random_turns }
+import ./fixtures { every_move, game_with, random_turns }
+import ./pages { Page }
+import ./shop { Shop }
 
 test "each character can be picked by its label or its first letter" {
   character = each(Character.all)
@@ -117,6 +119,62 @@ test "help rules out each way to finish that a fined player might point to" (see
     for page in before.offers() {
       var swapped = copy jammed
       if swapped.swap_page(:you, page) is not :jammed(_) { expect help_rules_out("swap") }
+    }
+  }
+}
+
+// What the player remembers doing. `bought_for` goes back only to their last claim.
+data Memory { bought_for: Page? = none, has_swapped: Bool = false, has_just_waited: Bool = false }
+
+// Sentences about the player's turn, each with whether it's true.
+fn turn_facts(now: Game, memory: Memory, move: Move) -> List<(Text, Bool)> {
+  page = now.shop.bench(:you)?.page
+  [
+    ("Finish your page before", page is not none),
+    ("To swap, type", page is not none and not memory.has_swapped),
+    ("You have no page yet.", page is none),
+    ("No page on offer has that number.", move is :claim_page(3) | :swap_page(3)),
+    ("You waited last turn", memory.has_just_waited),
+    ("You've already bought a piece for this page.", memory.bought_for == page),
+    ("You've already swapped a page in this game.", memory.has_swapped),
+  ]
+}
+
+// The same, about the character that they asked for.
+fn piece_facts(now: Shop, c: Character) -> List<(Text, Bool)> {
+  sellers = [Printer.seokchan, :daldam].count(rival => now.for_sale(rival, c) > 0)
+  [
+    ("Your page has no empty place for a {c.name}.", now.lacks(:you, c) == 0),
+    ("The case has no {c.name} left.", now.in_case(c) == 0),
+    ("The case has enough {c.name} for your page.", now.in_case(c) >= now.lacks(:you, c)),
+    ("You can't buy from yourself.", true),
+    ("Seokchan holds no {c.name}.", now.held(:seokchan, c) == 0),
+    ("Daldam holds no {c.name}.", now.held(:daldam, c) == 0),
+    ("A bought {c.name} isn't for sale", Printer.all.any(buyer => now.purchase(buyer) == :held(c))),
+    ("Seokchan and Daldam both have a {c.name} for sale.", sellers == 2),
+  ]
+}
+
+test "whatever a refusal says is true of the game so far" (seed: Int) {
+  var attempts = every_move() + Character.all.map(c => Move.buy(c, none)), memory = Memory {}
+  attempts.extend([:claim_page(3), :swap_page(3)])
+  for (now, move) in random_turns(seed) {
+    for attempt in attempts {
+      refusal = now.refusal(attempt) else continue
+      var facts = turn_facts(now, memory, attempt)
+      if attempt is :pick(c) | :buy(c, _) { facts += piece_facts(now.shop, c) }
+      untrue = explain(now, refusal)
+        .lines()
+        .filter(line => not facts.any(((words, is_true)) => is_true and line.starts_with(words)))
+      expect untrue == []
+    }
+
+    memory.has_just_waited = move is :wait
+    match move {
+      :claim_page(_) => memory.bought_for = none
+      :buy(_, _) => memory.bought_for = now.shop.bench(:you)?.page
+      :swap_page(_) => memory.has_swapped = true
+      :pick(_) | :wait => {}
     }
   }
 }
