@@ -157,7 +157,7 @@ pub fn explain(game: Game, refusal: Refusal) -> Text {
       choices = instead_of_waiting(not game.shop.sales(:you).is_empty(), game.player_can_swap())
       "You waited last turn, so now you have to {choices}."
     }
-    :has_bought => "You've already bought a piece for this page."
+    :has_bought => "You've used your purchase. It comes back when you next claim a page."
     :enough_in_case(character) => "The case has enough {character.name} for your page."
     :own_page => "You can't buy from yourself."
     :not_held(character, seller) => "{name(seller)} holds no {character.name}."

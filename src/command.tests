@@ -1,5 +1,4 @@
 import ./fixtures { every_move, game_with, random_turns }
-import ./pages { Page }
 import ./shop { Shop }
 
 test "each character can be picked by its label or its first letter" {
@@ -123,19 +122,19 @@ test "help rules out each way to finish that a fined player might point to" (see
   }
 }
 
-// What the player remembers doing. `bought_for` goes back only to their last claim.
-data Memory { bought_for: Page? = none, has_swapped: Bool = false, has_just_waited: Bool = false }
+// What the player remembers doing. `has_bought` goes back only to their last claim.
+data Memory { has_bought: Bool = false, has_swapped: Bool = false, has_just_waited: Bool = false }
 
 // Sentences about the player's turn, each with whether it's true.
 fn turn_facts(now: Game, memory: Memory, move: Move) -> List<(Text, Bool)> {
-  page = now.shop.bench(:you)?.page
+  has_page = now.shop.has_page(:you)
   [
-    ("Finish your page before", page is not none),
-    ("To swap, type", page is not none and not memory.has_swapped),
-    ("You have no page yet.", page is none),
+    ("Finish your page before", has_page),
+    ("To swap, type", has_page and not memory.has_swapped),
+    ("You have no page yet.", not has_page),
     ("No page on offer has that number.", move is :claim_page(3) | :swap_page(3)),
     ("You waited last turn", memory.has_just_waited),
-    ("You've already bought a piece for this page.", memory.bought_for == page),
+    ("You've used your purchase. It comes back when you next claim a page.", memory.has_bought),
     ("You've already swapped a page in this game.", memory.has_swapped),
   ]
 }
@@ -171,8 +170,8 @@ test "whatever a refusal says is true of the game so far" (seed: Int) {
 
     memory.has_just_waited = move is :wait
     match move {
-      :claim_page(_) => memory.bought_for = none
-      :buy(_, _) => memory.bought_for = now.shop.bench(:you)?.page
+      :claim_page(_) => memory.has_bought = false
+      :buy(_, _) => memory.has_bought = true
       :swap_page(_) => memory.has_swapped = true
       :pick(_) | :wait => {}
     }

@@ -216,7 +216,7 @@ test "a purchase that jams costs its price and the fine, and isn't given back" w
     Purchase used: You. A bought piece* isn't for sale.
     Pick a piece: moon. Or wait.
     Or swap your page, 1 to 3.
-    You've already bought a piece for this page.
+    You've used your purchase. It comes back when you next claim a page.
     """)
 }
 
