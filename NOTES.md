@@ -1,10 +1,7 @@
 # Notes
 
 ## Open questions
-- **What if a swap jams the shop?** The ticket doesn't say, but the pieces that move over can leave no
-  order of finishing, as with `--seed 0` and the moves `1`, `river` and `swap 1`. Rules 2, 3 and 6 are
-  kept, so it's a jam like any other: there's no warning, and the player pays the fine, returns their
-  type and keeps the new page, with the swap used. The alternative is to refuse such a swap.
+None.
 
 ## Rules that must always hold
 1. Every piece of type is in the case or in exactly one page.

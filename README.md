@@ -58,7 +58,8 @@ with the pieces that would move over under Holds, and the rest under Needs.
 - Pieces that the new page has a place for move over, and the rest go back to the case. The old page
   leaves the game for good, unpaid, and the offers fill up as after a claim.
 - A swap that completes the new page prints it at once. One that leaves no order of finishing the
-  pages is a jam, with no warning: you pay the fine, return your type and keep the new page.
+  pages is a jam, with no warning: you pay the fine, return your type and keep the new page. That
+  holds even when every other move would jam too.
 - A swap neither uses your purchase nor gives it back. Of two like pieces, a bought one moves over
   first, and it stays marked and not for sale.
 - If you can't wait again you may swap instead, and then wait next turn.

@@ -313,6 +313,25 @@ test "a swap can jam the shop, which costs the fine and the type that moved over
   expect rest.contains("You've already swapped a page in this game.")
 }
 
+test "a swap that jams is fined, even when every other move would jam too" with scenarios {
+  other = each("river", "buy pine", "swap 1", "swap 3")
+  expect transcript("3\nmoon\nwait\n{other}\n", seed: 72).contains("You pay a fine")
+
+  printed = transcript("3\nmoon\nwait\nswap 2\nswap 1\n", seed: 72)
+  rest = text_after(printed, "You can't wait again.")
+  expect rest.contains("""
+      You pay a fine of 3 coins. Back to the case: moon.
+    Seokchan picks the last river.
+    Daldam picks the last moon.
+
+    == 0 of 12 pages printed. Coins: You -3, Seokchan 0, Daldam 0 ==
+              Page               Pays  Holds            Needs
+    You       Harvest Night         5  -                sky (pine) (pine) (moon)
+                                                        (moon)
+    """)
+  expect rest.contains("You've already swapped a page in this game.")
+}
+
 test "a swap needs a page and an offer, returns what has no place, and is made once"
     with scenarios {
   printed = transcript("swap 1\n2\ns\ns\nswap 0\nswap 4\nswap 3\nswap 1\n", seed: 0)
