@@ -37,6 +37,11 @@ fn players_turn(edit game: Game, edit input: io.Reader) -> Bool {
     if result { game.turn == :seokchan } else { game == old game }
   }
 
+  // Once the player is asked, the only move that's tried is one that they've just typed.
+  claim before Game.play(_, move) {
+    command.parse never called or (last command.parse returned typed and typed == :play(move))
+  }
+
   // The player leaves exactly when they ask to, or their input ends.
   claim if succeeds {
     (not result)
