@@ -1,7 +1,8 @@
 # The Shared Type Case
 
 A terminal game for one player against two computer printers. It's 1377 at Heungdeok Temple, and
-the three of you are setting a book from one case of eleven pieces of metal type.
+the three of you are setting a book from one case of eleven pieces of metal type. It fits a terminal
+of 80 columns.
 
     stet build
     tmp/main             # a new game
@@ -37,7 +38,8 @@ king. That's no jam, since the pages can be finished with yours first.
 ## Buying
 Once for each page that you claim, you may spend your turn buying a piece that's in brackets from
 another printer's page. Type `buy river from daldam`, or `buy r d`, or just `buy river` if only one
-printer has it for sale. The prompt lists every purchase that you may make, safe or not.
+printer has it for sale. The prompt lists every purchase that you may make, safe or not, and you can
+type one in its words, as in `buy river from Daldam for 1 coin`. A wrong price is refused.
 
 - You pay the seller 1 coin, or 2 for king or bell, even if that means debt. They can't refuse, and
   need the piece again. The ledger's Trade column is coins from sales, less coins spent.
@@ -97,14 +99,19 @@ with the pieces that would move over under Holds, and the rest under Needs.
   there's always at least one.
 - The book is finished exactly when 12 pages are printed, and the leaders are those with the most
   coins.
+- Short of a crash, a signal or input that can't be read, a game is left unfinished only by the whole
+  word `quit` or the end of input.
+- Once you're asked for a move, none is made for you but the one that your last line was read as. So a
+  hint never costs a turn or a coin.
 
-The proofs stop at the game's state. They don't say that you're asked whenever you have a move to
-choose, which move a typed line stands for, or that what's printed matches the state. Those are only
-tested.
+The proofs don't say that you're asked whenever you have a move to choose, which move a typed line
+stands for, or that what's printed matches the game's state. Those are only tested.
 
 ## What's only tested
 - Reading commands, and all that's printed, including who is named as the winner, and who is said to
   need what from whom in a jam.
+- In random games: that no line passes 80 columns, that the board shows every piece under its heading,
+  that each purchase in a prompt can be typed back, and that what a refusal says is true.
 - That a seed repeats its deal, which page, safe pick and purchase a rival prefers, and when the
   player waits unasked.
 - That games end, however the player moves. test/games_end.stet searches a model of the game for a
