@@ -37,7 +37,8 @@ fn players_turn(edit game: Game, edit input: io.Reader) -> Bool {
     if result { game.turn == :seokchan } else { game == old game }
   }
 
-  // Once the player is asked, the only move that's tried is one that they've just typed.
+  // Only the player moves, and once they're asked, only by the move that they've just typed.
+  claim before Game.play(played, _) { played.turn == :you }
   claim before Game.play(_, move) {
     command.parse never called or (last command.parse returned typed and typed == :play(move))
   }
