@@ -1,0 +1,47 @@
+// Leaving a game, and finishing the book.
+import server/scenarios
+import /src/main { text_after, transcript }
+
+test "leaving, by quit or the end of input, prints the ledger" with scenarios {
+  expect transcript(each("", "quit\n1\n"), seed: 3).ends_with("""
+    Claim a page, 1 to 3.
+
+    Ledger    Pages  Earned  Trade  Jams  Coins  Blocked
+    You           0       0      0     0      0  nobody
+    Seokchan      0       0      0     0      0  nobody
+    Daldam        0       0      0     0      0  nobody
+    You leave the book unfinished.\n
+    """)
+}
+
+test "q only says how to leave, and the game goes on until quit" with scenarios {
+  printed = transcript("2\nsky\npine\npine\nswap 1\nq\nQ\n1\nquit\nsky\n", seed: 4)
+  expect printed.contains("""
+    Claim a page, 1 to 3.
+    To leave the game, type quit.
+    Claim a page, 1 to 3.
+    To leave the game, type quit.
+    Claim a page, 1 to 3.
+    You claim "The Evening Bell": sky pine bell.
+    """)
+  expect text_after(printed, "\nLedger").contains("\nYou           1       3      0     0      3  ")
+  expect printed.ends_with("\nYou leave the book unfinished.\n")
+}
+
+test "a player who always grabs the rarest piece jams, and loses" with scenarios {
+  // They wait only once every pick has been refused.
+  moves = "1\nk\nb\nm\np\nr\ns\n".repeat(30) + "w\n"
+  expect transcript(moves.repeat(10), seed: 3).ends_with("""
+    Ledger    Pages  Earned  Trade  Jams  Coins  Blocked
+    You           3      13      0     5     -2  nobody
+    Seokchan      4      25      2     0     27  You for 4 turns, Daldam for 1 turn
+    Daldam        5      29     -2     0     27  You for 4 turns
+    The book is finished. Seokchan and Daldam tie with 27 coins each.\n
+    """)
+}
+
+// These moves once had the three printers jam each other in turn for ever, with nothing printed.
+test "a player can't keep the printers jamming each other" with scenarios {
+  moves = "2\nsky\nmoon\nwait\nbell\nwait\n" + "moon\nsky\nmoon\nbell\nwait\n".repeat(20)
+  expect transcript(moves, seed: 144).contains("is printed, for")
+}
