@@ -17,16 +17,25 @@ pub fn text_after(printed: Str, marker: Str) -> Text {
   printed.cut_text(marker).1 else panic("the transcript has the marker")
 }
 
-// What's printed for the line, after these moves. The prompt that was there has to follow at once,
-// and the ledger has to be as it was.
-pub fn answer_to(line: Str, moves: Str, seed: Int) -> Text {
-  (before, some(ledger)) = transcript(moves, seed).cut_text("\nLedger") else panic("a game ends so")
-  after = text_after(transcript("{moves}{line}\n", seed), before)
-  expect after.ends_with("\nLedger{ledger}")
+// All that's printed by the time the player is asked again, after these moves.
+fn until_asked(moves: Str, seed: Int) -> Text { transcript(moves, seed).cut_text("\n\nLedger").0 }
 
-  lines = after.cut_text("\nLedger").0.lines()
-  prompt_at = lines.find_where(each => each.starts_with("Pick a") or each.starts_with("Claim a"))
-    else panic("the player is asked again")
-  expect before.ends_with("{lines[prompt_at..].join("\n")}\n")
-  lines[..prompt_at].join("\n")
+fn last_prompt(printed: Str) -> Text {
+  lines = printed.lines()
+  first = lines.find_last_where(line => not line.starts_with("Or ")) else panic("there's a prompt")
+  lines[first..].join("\n")
+}
+
+// What the player is asked after these moves.
+pub fn prompt_after(moves: Str, seed: Int) -> Text { last_prompt(until_asked(moves, seed)) }
+
+// What's printed for a line that's typed after these moves. This also checks that the line costs
+// nothing: the same prompt follows at once, and the rest of the game, through any `later` moves to
+// the ledger, is just as it would have been without it.
+pub fn answer_to(line: Str, moves: Str, seed: Int, later: Str = "") -> Text {
+  asked = until_asked(moves, seed)
+  rest = "\n{last_prompt(asked)}{text_after(transcript("{moves}{later}", seed), asked)}"
+  printed = text_after(transcript("{moves}{line}\n{later}", seed), "{asked}\n")
+  expect printed.ends_with(rest)
+  printed.trim_suffix(rest)
 }

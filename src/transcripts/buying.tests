@@ -1,6 +1,6 @@
 // The player's purchases, and then the rivals'. Those that are refused are in refusals.tests.
 import server/scenarios
-import /src/main { text_after, transcript }
+import /src/main { prompt_after, text_after, transcript }
 
 test "a purchase can be typed as the prompt words it" with scenarios {
   printed = transcript("2\nsky\nbuy river from Daldam for 1 {each("coin", "coins")}\n", seed: 11)
@@ -14,9 +14,8 @@ test "a purchase can be typed as the prompt words it" with scenarios {
     """)
 }
 
-test "a purchase needs a page, and can print it" with scenarios {
-  printed = transcript("buy pine\n1\nsky\nb\nbuy pine\n", seed: 2)
-  expect printed.contains("You have no page yet.\nClaim a page, 1 to 3.\nYou claim")
+test "a purchase can print the page" with scenarios {
+  printed = transcript("1\nsky\nb\nbuy pine\n", seed: 2)
   expect printed.contains("You buy pine from Seokchan for 1 coin.\n\"The Evening Bell\" is printed")
   expect printed.contains("""
     Ledger    Pages  Earned  Trade  Jams  Coins  Blocked
@@ -25,9 +24,8 @@ test "a purchase needs a page, and can print it" with scenarios {
 }
 
 test "a player who can't wait again buys their way out of a fine" with scenarios {
-  printed = transcript("1\nriver\nwait\nbuy moon\nbuy river\n", seed: 28)
+  printed = transcript("1\nriver\nwait\nbuy river\n", seed: 28)
   expect printed.contains("""
-    The case has enough moon for your page.
     Pick a piece: moon. You can't wait again.
     Or buy river from Seokchan for 1 coin.
     Or swap your page, 1 to 3.
@@ -48,7 +46,7 @@ test "a player who can't wait again buys their way out of a fine" with scenarios
 }
 
 test "a purchase that jams costs its price and the fine, and isn't given back" with scenarios {
-  printed = transcript("1\nmoon\nbuy river from daldam\nbuy river\n", seed: 309)
+  printed = transcript("1\nmoon\nbuy river from daldam\n", seed: 309)
   expect printed.contains("""
     You buy river from Daldam for 1 coin.
     JAM! No order of finishing the pages works.
@@ -65,29 +63,27 @@ test "a purchase that jams costs its price and the fine, and isn't given back" w
     Purchase used: You. A bought piece* isn't for sale.
     Pick a piece: moon. Or wait.
     Or swap your page, 1 to 3.
-    You've used your purchase. It comes back when you next claim a page.
     """)
 }
 
 test "a rival waits while it may, and then buys a piece that can't be bought back" with scenarios {
-  printed = transcript("2\nriver\nsky\nbuy river daldam\n", seed: 0)
-  expect text_after(printed, "Daldam waits rather than jam.").contains("""
+  moves = "2\nriver\nsky\n"
+  expect text_after(transcript(moves, seed: 0), "Daldam waits rather than jam.").contains("""
     You pick a sky.
     Seokchan picks the only king.
     Daldam buys river from you for 1 coin.
 
     == 0 of 12 pages printed. Coins: You 1, Seokchan 0, Daldam -1 ==
     """)
-  expect printed.contains("""
+  expect prompt_after(moves, seed: 0) == """
     Pick a piece: sky, bell. Or wait.
     Or buy river from Seokchan for 1 coin.
     Or buy king from Seokchan for 2 coins.
     Or swap your page, 1 to 3.
-    A bought river isn't for sale until it has been back in the case.
-    """)
+    """
 
   offered = each("river", "king")
-  expect text_after(transcript("2\nriver\nsky\nbuy {offered}\n", seed: 0), "You buy")
+  expect text_after(transcript("{moves}buy {offered}\n", seed: 0), "You buy")
     .contains("You pay a fine")
 }
 

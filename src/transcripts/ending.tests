@@ -1,6 +1,6 @@
 // Leaving a game, and finishing the book.
 import server/scenarios
-import /src/main { text_after, transcript }
+import /src/main { answer_to, text_after, transcript }
 
 test "leaving, by quit or the end of input, prints the ledger" with scenarios {
   expect transcript(each("", "quit\n1\n"), seed: 3).ends_with("""
@@ -15,15 +15,11 @@ test "leaving, by quit or the end of input, prints the ledger" with scenarios {
 }
 
 test "q only says how to leave, and the game goes on until quit" with scenarios {
-  printed = transcript("2\nsky\npine\npine\nswap 1\nq\nQ\n1\nquit\nsky\n", seed: 4)
-  expect printed.contains("""
-    Claim a page, 1 to 3.
-    To leave the game, type quit.
-    Claim a page, 1 to 3.
-    To leave the game, type quit.
-    Claim a page, 1 to 3.
-    You claim "The Evening Bell": sky pine bell.
-    """)
+  moves = "2\nsky\npine\npine\nswap 1\n"
+  expect answer_to(each("q", "Q"), moves, seed: 4, later: "1\n") == "To leave the game, type quit."
+
+  printed = transcript("{moves}q\nQ\n1\nquit\nsky\n", seed: 4)
+  expect printed.contains(`You claim "The Evening Bell": sky pine bell.`)
   expect text_after(printed, "\nLedger").contains("\nYou           1       3      0     0      3  ")
   expect printed.ends_with("\nYou leave the book unfinished.\n")
 }

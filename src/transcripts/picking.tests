@@ -1,4 +1,4 @@
-// Picking, waiting and the jams that picks cause.
+// Claiming, picking, waiting and the jams that picks cause.
 import server/scenarios
 import /src/main { text_after, transcript }
 
@@ -17,11 +17,40 @@ test "the README's opening leads to the board that it shows" with scenarios {
     """)
 }
 
+test "a number claims that offer, and then the rivals claim theirs" with scenarios {
+  expect transcript("1\n", seed: 3).contains("""
+    Claim a page, 1 to 3.
+    You claim "Five Peaks": sky river pine moon king.
+    Seokchan claims "The Lantern Feast": sky river moon moon bell king.
+    """)
+}
+
 test "holding the king prints the page, while a stalled rival buys its last piece" with scenarios {
   printed = transcript("claim 1\npick king\nmoon\np\nr\ns\n", seed: 3)
   expect printed.contains(`You pick a sky. "Five Peaks" is printed, for 6 coins: 天月松江王`)
   expect printed.contains("Daldam buys bell from Seokchan for 2 coins.\n\"The Evening Bell\" is")
   expect printed.contains("== 2 of 12 pages printed. Coins: You 6, Seokchan 2, Daldam 2 ==")
+}
+
+test "a wait uses up the pass, and a pick gives it back" with scenarios {
+  printed = transcript("1\nwait\nsky\nwait\n", seed: 3)
+  expect printed.contains("""
+    Pick a piece: sky, river, pine, moon, king. Or wait.
+    Or swap your page, 1 to 3.
+    You wait, though there was a safe pick.
+    """)
+  expect printed.contains("""
+    Pick a piece: sky, river, pine, moon. You can't wait again.
+    Or buy king from Seokchan for 2 coins.
+    Or swap your page, 1 to 3.
+    You pick a sky.
+    """)
+  expect printed.contains("""
+    Pick a piece: river, pine, moon. Or wait.
+    Or buy king from Seokchan for 2 coins.
+    Or swap your page, 1 to 3.
+    You wait, though
+    """)
 }
 
 test "a player with nothing to pick is asked if there's something to buy, and may wait"
@@ -35,13 +64,13 @@ test "a player with nothing to pick is asked if there's something to buy, and ma
 }
 
 test "a player with nothing to pick or buy is asked each turn, while they may swap" with scenarios {
-  printed = transcript("1\nmoon\nbuy river\nbuy r s\n" + "wait\n".repeat(4), seed: 309)
+  printed = transcript("1\nmoon\nbuy r s\n" + "wait\n".repeat(4), seed: 309)
   expect printed.contains("""
     The case has nothing for you. You may wait.
     Or buy river from Seokchan for 1 coin.
     Or buy river from Daldam for 1 coin.
     Or swap your page, 1 to 3.
-    Seokchan and Daldam both have a river for sale. Name the seller.
+    You buy river from Seokchan for 1 coin.
     """)
 
   rest = text_after(printed, "You buy river from Seokchan for 1 coin.\n")

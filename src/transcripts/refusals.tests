@@ -1,76 +1,64 @@
-// Lines that get an answer, and don't cost the turn.
+// Lines that get an answer, and change nothing. `answer_to` checks that none costs a turn or a
+// coin.
 import server/scenarios
 import /src/main { answer_to, transcript }
 
-test "look, ledger and help print again, and don't cost the turn" with scenarios {
+test "look, ledger and help print again what the game prints unasked" with scenarios {
   (line, heading) =
     each(("look", "In the case:"), ("ledger", "Earned"), ("help", "SHARED TYPE CASE"))
-  printed = transcript(line, seed: 3)
-  expect printed.count(heading) == 2 and not printed.contains("Seokchan claims")
+  answer = answer_to(line, "", seed: 3)
+  expect answer.count(heading) == 1 and transcript("", seed: 3).count(answer) == 1
 }
 
-test "a mistake is explained, and doesn't cost the turn" with scenarios {
-  expect transcript("dance\n4\nking\n1\n", seed: 3).contains("""
-    That isn't a command. Type help to list them.
-    Claim a page, 1 to 3.
-    No page on offer has that number.
-    Claim a page, 1 to 3.
-    You have no page yet.
-    Claim a page, 1 to 3.
-    You claim "Five Peaks": sky river pine moon king.
-    Seokchan claims "The Lantern Feast": sky river moon moon bell king.
-    """)
+test "one mistake after another is explained, until the player claims a page" with scenarios {
+  (moves, line, answer) = each(
+    ("", "dance", "That isn't a command. Type help to list them."),
+    ("dance\n", "4", "No page on offer has that number."),
+    ("dance\n4\n", "king", "You have no page yet."),
+  )
+  expect answer_to(line, moves, seed: 3, later: "1\n") == answer
 }
 
 test "a second claim is refused, with the hint only while the player may swap" with scenarios {
+  refusal = "Finish your page before you claim another."
+  hinted = "{refusal}\nTo swap, type swap and the offer's number."
+  expect answer_to("1", "1\n", seed: 3, later: "wait\n") == hinted
+
   line = each("2", "claim 2")
-  expect answer_to(line, "2\nsky\n", 11)
-    == "Finish your page before you claim another.\nTo swap, type swap and the offer's number."
-  expect answer_to(line, "2\nsky\nbuy river\nswap 1\n", 11)
-    == "Finish your page before you claim another."
+  expect answer_to(line, "2\nsky\n", seed: 11) == hinted
+  expect answer_to(line, "2\nsky\nbuy river\nswap 1\n", seed: 11) == refusal
 }
 
-test "each refusal gives its own reason, and a pick gives the pass back" with scenarios {
-  printed = transcript("1\n1\nbell\nwait\nking\nwait\nsky\nwait\n", seed: 3)
-  expect printed.contains("""
-    Finish your page before you claim another.
-    To swap, type swap and the offer's number.
-    Pick a piece: sky, river, pine, moon, king. Or wait.
-    Or swap your page, 1 to 3.
-    Your page has no empty place for a bell.
-    Pick a piece: sky, river, pine, moon, king. Or wait.
-    Or swap your page, 1 to 3.
-    You wait, though there was a safe pick.
-    """)
-  expect printed.contains("""
-    The case has no king left.
-    Pick a piece: sky, river, pine, moon. You can't wait again.
-    Or buy king from Seokchan for 2 coins.
-    Or swap your page, 1 to 3.
-    You waited last turn, so now you have to pick, buy or swap.
-    Pick a piece: sky, river, pine, moon. You can't wait again.
-    Or buy king from Seokchan for 2 coins.
-    Or swap your page, 1 to 3.
-    You pick a sky.
-    """)
-  expect printed.contains("""
-    Pick a piece: river, pine, moon. Or wait.
-    Or buy king from Seokchan for 2 coins.
-    Or swap your page, 1 to 3.
-    You wait, though
-    """)
+test "a pick or a wait is refused for its own reason" with scenarios {
+  (moves, line, answer, later) = each(
+    ("1\n", "bell", "Your page has no empty place for a bell.", "wait\n"),
+    ("1\nwait\n", "king", "The case has no king left.", "sky\n"),
+    ("1\nwait\n", "wait", "You waited last turn, so now you have to pick, buy or swap.", "sky\n"),
+  )
+  expect answer_to(line, moves, seed: 3, later: later) == answer
 }
 
-test "a purchase from the wrong printer is refused, and doesn't cost the turn" with scenarios {
-  (seller, reason) = each(("you", "You can't buy from yourself."), ("d", "Daldam holds no river."))
-  printed = transcript("1\nriver\nwait\nbuy river {seller}\nbuy river\n", seed: 28)
-  expect printed.contains("""
-    {reason}
-    Pick a piece: moon. You can't wait again.
-    Or buy river from Seokchan for 1 coin.
-    Or swap your page, 1 to 3.
-    You buy river from Seokchan for 1 coin.
-    """)
+test "a purchase needs a page" with scenarios {
+  expect answer_to("buy pine", "", seed: 2, later: "1\n") == "You have no page yet."
+}
+
+test "a purchase of the wrong piece, or from the wrong printer, is refused" with scenarios {
+  (line, answer) = each(
+    ("buy moon", "The case has enough moon for your page."),
+    ("buy river you", "You can't buy from yourself."),
+    ("buy river d", "Daldam holds no river."),
+  )
+  expect answer_to(line, "1\nriver\nwait\n", seed: 28, later: "buy river\n") == answer
+}
+
+test "a purchase has to name the seller if there are two" with scenarios {
+  expect answer_to("buy river", "1\nmoon\n", seed: 309, later: "buy r s\n")
+    == "Seokchan and Daldam both have a river for sale. Name the seller."
+}
+
+test "a piece that a rival has bought can't be bought back" with scenarios {
+  expect answer_to("buy river daldam", "2\nriver\nsky\n", seed: 0)
+    == "A bought river isn't for sale until it has been back in the case."
 }
 
 test "a wrong price is corrected only if the purchase is allowed" with scenarios {
@@ -80,7 +68,7 @@ test "a wrong price is corrected only if the purchase is allowed" with scenarios
     ("buy river from Seokchan for 2 coins", "Seokchan holds no river."),
     ("buy river from Seokchan for 1 coin", "Seokchan holds no river."),
   )
-  expect answer_to(line, "2\nsky\n", 11) == answer
+  expect answer_to(line, "2\nsky\n", seed: 11) == answer
 }
 
 test "a second purchase is refused in words that are true, swap or no swap" with scenarios {
@@ -90,6 +78,14 @@ test "a second purchase is refused in words that are true, swap or no swap" with
   )
   expect answer_to(line, moves, seed)
     == "You've used your purchase. It comes back when you next claim a page."
+}
+
+test "a swap needs a page and an offer, and is made only once" with scenarios {
+  expect answer_to("swap 1", "", seed: 0, later: "2\n") == "You have no page yet."
+  expect answer_to(each("swap 0", "swap 4"), "2\ns\ns\n", seed: 0, later: "swap 3\n")
+    == "No page on offer has that number."
+  expect answer_to("swap 1", "2\ns\ns\nswap 3\n", seed: 0)
+    == "You've already swapped a page in this game."
 }
 
 test "a swap with no number gets a hint, or else the refusal that any swap would" with scenarios {

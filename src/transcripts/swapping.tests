@@ -1,11 +1,10 @@
 // The player's swap. Those that are refused are in refusals.tests.
 import server/scenarios
-import /src/main { text_after, transcript }
+import /src/main { prompt_after, text_after, transcript }
 
-test "a swap needs a page and an offer, returns what has no place, and is made once"
-    with scenarios {
-  printed = transcript("swap 1\n2\ns\ns\nswap 0\nswap 4\nswap 3\nswap 1\n", seed: 0)
-  expect printed.contains("You have no page yet.\nClaim a page, 1 to 3.\nYou claim")
+test "a swap returns what has no place, and then no other is offered" with scenarios {
+  moves = "2\ns\ns\nswap 3\n"
+  printed = transcript(moves, seed: 0)
   expect printed.contains("  1        Moon and Reflection     4  sky         (river) moon moon\n")
   expect printed.contains("""
     Or swap your page, 1 to 3.
@@ -14,12 +13,11 @@ test "a swap needs a page and an offer, returns what has no place, and is made o
     Seokchan picks a pine.
     Daldam waits
     """)
-  expect printed.count("No page on offer has that number.") == 2
 
   rest = text_after(printed, "You swap")
   expect rest.contains("You       A Path of Pines       3  sky              pine (pine)\n")
   expect not rest.contains("On offer:") and not rest.contains("Or swap")
-  expect rest.contains("You've already swapped a page in this game.\nPick a piece: pine.")
+  expect prompt_after(moves, seed: 0).starts_with("Pick a piece: pine.")
 }
 
 test "a swap that completes its page prints it at once" with scenarios {
