@@ -3,7 +3,12 @@ import server/scenarios
 import /src/main { prompt_after, text_after, transcript }
 
 test "a purchase can be typed as the prompt words it" with scenarios {
-  printed = transcript("2\nsky\nbuy river from Daldam for 1 {each("coin", "coins")}\n", seed: 11)
+  line = each(
+    "buy river from Daldam for 1 coin",
+    "buy river from Daldam for 1 coins",
+    "BUY R FROM D FOR 1 COINS",
+  )
+  printed = transcript("2\nsky\n{line}\n", seed: 11)
   expect printed == transcript("2\nsky\nbuy river from Daldam\n", seed: 11)
   expect printed.contains("""
     You buy river from Daldam for 1 coin.
@@ -63,6 +68,26 @@ test "a purchase that jams costs its price and the fine, and isn't given back" w
     Purchase used: You. A bought piece* isn't for sale.
     Pick a piece: moon. Or wait.
     Or swap your page, 1 to 3.
+    """)
+}
+
+test "the purchase comes back with the next page" with scenarios {
+  moves = "2\nriver\nbuy river from Seokchan\nmoon\n1\n"
+  expect prompt_after(moves, seed: 8).contains("\nOr buy pine from Seokchan for 1 coin.\n")
+  expect not text_after(transcript(moves, seed: 8), `You claim "A Path of Pines"`)
+    .contains("Purchase used")
+
+  rest = text_after(transcript("{moves}buy pine from Seokchan\n", seed: 8), "You buy pine")
+  expect rest.contains("""
+    == 1 of 12 pages printed. Coins: You 1, Seokchan 2, Daldam 0 ==
+               Page                 Pays  Holds                Needs
+    You        A Path of Pines         3  pine*                sky pine
+    """)
+  expect rest.contains("""
+    Ledger    Pages  Earned  Trade  Jams  Coins  Blocked
+    You           1       3     -2     0      1  nobody
+    Seokchan      0       0      2     0      2  Daldam for 1 turn
+    Daldam        0       0      0     0      0  nobody
     """)
 }
 

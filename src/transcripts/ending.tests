@@ -3,7 +3,7 @@ import server/scenarios
 import /src/main { answer_to, text_after, transcript }
 
 test "leaving, by quit or the end of input, prints the ledger" with scenarios {
-  expect transcript(each("", "quit\n1\n"), seed: 3).ends_with("""
+  expect transcript(each("", "quit\n1\n", "\n?\nquit now\n  QUIT  \n1\n"), seed: 3).ends_with("""
     Claim a page, 1 to 3.
 
     Ledger    Pages  Earned  Trade  Jams  Coins  Blocked
@@ -33,6 +33,39 @@ test "a player who always grabs the rarest piece jams, and loses" with scenarios
     Seokchan      4      25      2     0     27  You for 4 turns, Daldam for 1 turn
     Daldam        5      29     -2     0     27  You for 4 turns
     The book is finished. Seokchan and Daldam tie with 27 coins each.\n
+    """)
+}
+
+test "a swap can finish the book at once, and the open pages pay nothing" with scenarios {
+  moves = "1\nsky\npine\nbell\nriver\nwait\nsky\npine\n2\nbell\nsky\npine\n"
+    + "3\nmoon\nmoon\npine\npine\nmoon\nsky\n3\nriver\nsky\nwait\nmoon\nmoon\n"
+  printed = transcript("{moves}swap 1\n{each("", "help\n")}", seed: 374)
+  expect printed.contains("== 11 of 12 pages printed. Coins: You 17, Seokchan 18, Daldam 18 ==")
+  expect printed.ends_with("""
+    You swap "The Lantern Feast" for "Moon and Reflection": sky river moon moon.
+    "Moon and Reflection" is printed, for 4 coins: 月天江月
+
+    Ledger    Pages  Earned  Trade  Jams  Coins  Blocked
+    You           4      20      1     0     21  Seokchan for 4 turns,
+                                                 Daldam for 1 turn
+    Seokchan      4      19     -1     0     18  You for 2 turns, Daldam for 3 turns
+    Daldam        4      18      0     0     18  You for 2 turns,
+                                                 Seokchan for 3 turns
+    The book is finished. You win with 21 coins.\n
+    """)
+}
+
+test "all three printers can tie, once trade is counted" with scenarios {
+  moves = "2\nking\npine\nriver\nsky\nking\nmoon\n3\nking\nriver\nriver\nsky\n"
+    + "2\nbuy pine from Seokchan\nwait\npine\nsky\n3\nwait\nriver\nriver\npine\nsky\nmoon\npine\n"
+  expect transcript(moves, seed: 333).ends_with("""
+    Ledger    Pages  Earned  Trade  Jams  Coins  Blocked
+    You           4      20      1     0     21  Seokchan for 1 turn,
+                                                 Daldam for 2 turns
+    Seokchan      4      23     -2     0     21  You for 2 turns, Daldam for 2 turns
+    Daldam        4      20      1     0     21  You for 2 turns,
+                                                 Seokchan for 2 turns
+    The book is finished. You and Seokchan and Daldam tie with 21 coins each.\n
     """)
 }
 

@@ -3,6 +3,9 @@
 import server/scenarios
 import /src/main { answer_to, transcript }
 
+const no_command = "That isn't a command. Type help to list them."
+const no_offer = "No page on offer has that number."
+
 test "look, ledger and help print again what the game prints unasked" with scenarios {
   (line, heading) =
     each(("look", "In the case:"), ("ledger", "Earned"), ("help", "SHARED TYPE CASE"))
@@ -10,13 +13,31 @@ test "look, ledger and help print again what the game prints unasked" with scena
   expect answer.count(heading) == 1 and transcript("", seed: 3).count(answer) == 1
 }
 
+test "a blank line is look, and a question mark is help" with scenarios {
+  (short, long) = each(("", "look"), ("?", "help"))
+  expect answer_to(short, "", seed: 3) == answer_to(long, "", seed: 3)
+}
+
+test "a command with words to spare is no command" with scenarios {
+  expect answer_to("quit now", "\n?\n", seed: 3) == no_command
+  expect answer_to(each("buy river for 1 coin", "swap your page 2"), "2\nsky\n", seed: 11)
+    == no_command
+}
+
 test "one mistake after another is explained, until the player claims a page" with scenarios {
   (moves, line, answer) = each(
-    ("", "dance", "That isn't a command. Type help to list them."),
-    ("dance\n", "4", "No page on offer has that number."),
+    ("", "dance", no_command),
+    ("dance\n", "4", no_offer),
     ("dance\n4\n", "king", "You have no page yet."),
   )
   expect answer_to(line, moves, seed: 3, later: "1\n") == answer
+}
+
+test "a negative number is no command in a claim, but only no offer in a swap" with scenarios {
+  start = each("", "claim ")
+  expect answer_to("{start}-1", "", seed: 3, later: "1\n") == no_command
+  expect answer_to("{start}0", "", seed: 3, later: "1\n") == no_offer
+  expect answer_to("swap -1", "1\n", seed: 3) == no_offer
 }
 
 test "a second claim is refused, with the hint only while the player may swap" with scenarios {
@@ -65,6 +86,7 @@ test "a wrong price is corrected only if the purchase is allowed" with scenarios
   (line, answer) = each(
     ("buy king from Seokchan for 1 coin", "A king costs 2 coins."),
     ("buy river from Daldam for 2 coins", "A river costs 1 coin."),
+    ("buy r from d for 0 coins", "A river costs 1 coin."),
     ("buy river from Seokchan for 2 coins", "Seokchan holds no river."),
     ("buy river from Seokchan for 1 coin", "Seokchan holds no river."),
   )
@@ -82,8 +104,7 @@ test "a second purchase is refused in words that are true, swap or no swap" with
 
 test "a swap needs a page and an offer, and is made only once" with scenarios {
   expect answer_to("swap 1", "", seed: 0, later: "2\n") == "You have no page yet."
-  expect answer_to(each("swap 0", "swap 4"), "2\ns\ns\n", seed: 0, later: "swap 3\n")
-    == "No page on offer has that number."
+  expect answer_to(each("swap 0", "swap 4"), "2\ns\ns\n", seed: 0, later: "swap 3\n") == no_offer
   expect answer_to("swap 1", "2\ns\ns\nswap 3\n", seed: 0)
     == "You've already swapped a page in this game."
 }
