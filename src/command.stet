@@ -114,7 +114,7 @@ pub fn prompt(game: Game) -> Text {
   }
 
   choices = Character.all.filter(c => game.shop.can_pick(:you, c)).map(c => c.name).join(", ")
-  waiting = if game.must_pick() { "You can't wait again." } else { "Or wait." }
+  waiting = if game.cannot_wait_again() { "You can't wait again." } else { "Or wait." }
   "Pick a piece: {choices}. {waiting}{purchases}{swapping}"
 }
 
@@ -153,7 +153,7 @@ pub fn explain(game: Game, refusal: Refusal) -> Text {
     :not_on_offer => "No page on offer has that number."
     :not_needed(character) => "Your page has no empty place for a {character.name}."
     :not_in_case(character) => "The case has no {character.name} left."
-    :must_pick => {
+    :cannot_wait_again => {
       choices = instead_of_waiting(not game.shop.sales(:you).is_empty(), game.player_can_swap())
       "You waited last turn, so now you have to {choices}."
     }

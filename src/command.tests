@@ -63,7 +63,8 @@ test "the prompt lists unsafe picks too, and says when the pass is used up" {
 
 test "a refused wait suggests buying only if there's something to buy" {
   game = game_with([[:king, :sky], [:king, :bell], [:pine]], [:wait, :pick(:bell), :wait])
-  expect explain(game, :must_pick) == "You waited last turn, so now you have to pick or swap."
+  expect explain(game, :cannot_wait_again)
+    == "You waited last turn, so now you have to pick or swap."
 }
 
 test "once the swap is used, neither the prompt nor a refused wait suggests it" {
@@ -72,7 +73,7 @@ test "once the swap is used, neither the prompt nor a refused wait suggests it" 
     [[:moon], [:king, :bell], [:pine, :pine], [:king, :sky]],
     [:swap_page(0), :wait, :pick(:pine), :wait, :pick(taken), :wait],
   )
-  expect explain(game, :must_pick) == "You waited last turn, so now you have to {choices}."
+  expect explain(game, :cannot_wait_again) == "You waited last turn, so now you have to {choices}."
   expect not prompt(game).contains("swap")
 }
 

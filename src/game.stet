@@ -4,7 +4,7 @@ import ./blocking
 import ./font { Character }
 import ./ledger { Ledger }
 import ./pages { Page }
-import ./shop { OpenPage, PieceResult, Printer, Sale, Shop, is_settled }
+import ./shop { Effect, OpenPage, Printer, Sale, Shop, is_settled }
 
 pub const book_pages = 12
 const pages_on_offer = 3
@@ -23,7 +23,7 @@ pub type Refusal =
   | not_on_offer
   | not_needed(Character)
   | not_in_case(Character)
-  | must_pick
+  | cannot_wait_again
   | has_bought
   | enough_in_case(Character)
   | own_page
@@ -35,13 +35,13 @@ pub type Refusal =
 
 pub type Outcome =
   | claimed(Page)
-  | picked(Character, PieceResult)
-  | bought(Sale, PieceResult)
-  | swapped(Page, PieceResult)
+  | picked(Character, Effect)
+  | bought(Sale, Effect)
+  | swapped(Page, Effect)
   | waited
 
 // What came of the type that the printer took or moved over, if their move was of that kind.
-pub spec fn Outcome.effect(self) -> PieceResult? {
+pub spec fn Outcome.effect(self) -> Effect? {
   match self {
     :picked(_, effect) | :bought(_, effect) | :swapped(_, effect) => effect
     :claimed(_) | :waited => none
@@ -124,7 +124,8 @@ pub fn Game.has_pick(self) -> Bool {
   Character.all.any(character => @shop.can_pick(@turn, character))
 }
 
-pub fn Game.must_pick(self) -> Bool {
+// Whether the printer has to pick, buy or swap, since a wait would be their second pass running.
+pub fn Game.cannot_wait_again(self) -> Bool {
   claim result == (@has_passed[Int(@turn)] and any c: Character { @shop.can_pick(@turn, c) })
 
   @has_passed[Int(@turn)] and @has_pick()
@@ -143,7 +144,7 @@ pub fn Game.refusal(self, move: Move) -> Refusal? {
       != @shop.can_buy(@turn, Sale { character, seller: @turn.next().next() })
     :swap_page(at) =>
       @turn == :you and @shop.has_page(:you) and not @has_swapped and 0 <= at < @offers().size
-    :wait => @shop.has_page(@turn) and not @must_pick()
+    :wait => @shop.has_page(@turn) and not @cannot_wait_again()
   }
 
   has_page = @shop.has_page(@turn)
@@ -157,7 +158,7 @@ pub fn Game.refusal(self, move: Move) -> Refusal? {
       :not_needed(character)
     :pick(character) => if @shop.in_case(character) > 0 { none } else { :not_in_case(character) }
     :buy(character, named) => @refusal_to_sell(character, named)
-    :wait => if @must_pick() { :must_pick } else { none }
+    :wait => if @cannot_wait_again() { :cannot_wait_again } else { none }
   }
 }
 
@@ -252,10 +253,8 @@ pub fn Game.play(edit self, move: Move) -> Outcome {
   // A wait moves nothing. A pick sets just that piece, and prints the page if it was the last.
   claim if succeeds and move is :wait { result is :waited and @shop == old @shop }
   claim if succeeds and move is :pick(picked) {
-    with_piece = (old @shop).with_piece_set(old @turn, picked)
-    result is :picked(c, effect)
-      and c == picked
-      and is_settled(with_piece, @shop, old @turn, effect)
+    unsettled = (old @shop).with_piece_set(old @turn, picked)
+    result is :picked(c, effect) and c == picked and is_settled(unsettled, @shop, old @turn, effect)
   }
 
   // A purchase does the same, with a piece from the seller who was named, or else the only one.
@@ -383,21 +382,21 @@ pub fn Game.play(edit self, move: Move) -> Outcome {
     }
     :pick(character) => {
       effect = @shop.pick(printer, character)
-      @ledger.record_result(printer, effect)
+      @ledger.record_effect(printer, effect)
       :picked(character, effect)
     }
     :buy(character, named) => {
       sale = sale_to(@shop, printer, character, named)
       effect = @shop.buy(printer, sale)
       @ledger.record_sale(printer, sale)
-      @ledger.record_result(printer, effect)
+      @ledger.record_effect(printer, effect)
       :bought(sale, effect)
     }
     :swap_page(at) => {
       page = @unclaimed.remove(at)
       @has_swapped = true
       effect = @shop.swap_page(printer, page)
-      @ledger.record_result(printer, effect)
+      @ledger.record_effect(printer, effect)
       :swapped(page, effect)
     }
   }
@@ -430,5 +429,5 @@ pub fn only_a_second_wait_is_refused(take game: Game, round: [Move; 3]) -> Bool 
     _ = game.play(move)
   }
 
-  (game.refusal(:wait) == :must_pick) == (passed and game.has_pick())
+  (game.refusal(:wait) == :cannot_wait_again) == (passed and game.has_pick())
 }

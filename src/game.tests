@@ -31,7 +31,7 @@ test "a printer can't pass twice running, even to avoid a jam" {
     [[:king, :bell, :sky], [:king, :bell], [:river, :river]],
     [:pick(:king), :wait, :wait, :pick(:sky)],
   )
-  expect game.play(:wait) fails :must_pick
+  expect game.play(:wait) fails :cannot_wait_again
   expect game.play(:pick(:bell)) is :picked(:bell, :jammed(_))
   expect game.ledger.account(:seokchan) == ledger.Account { jams: 1, blocked_by: [2, 0, 0] }
 
@@ -44,7 +44,7 @@ test "a pick gives a printer their pass back, even if it jams the shop" {
     [[:king, :bell, :sky], [:king, :bell, :pine, :pine], [:river, :river, :moon]],
     [:wait, :pick(:bell), :pick(:river)],
   )
-  expect game.play(:wait) fails :must_pick
+  expect game.play(:wait) fails :cannot_wait_again
 
   for move in [Move.pick(each(Character.sky, Character.king)), :pick(:pine), :pick(:river)] {
     _ = game.play(move)
@@ -87,7 +87,7 @@ test "a printer who can't wait again may buy, and may then wait" {
     [[:king, :sky], [:king, :pine, :pine], [:river, :river, :moon]],
     [:wait, :pick(:king), :pick(:river)],
   )
-  expect game.play(:wait) fails :must_pick
+  expect game.play(:wait) fails :cannot_wait_again
   expect game.play(:buy(:king, none)) is :bought(_, :set)
   expect game.play(:buy(:king, none)) fails :not_for_sale(:king)
 

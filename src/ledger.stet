@@ -1,6 +1,6 @@
 // The record of pages, sales, fines and who blocked whom.
 import ./pages { Page }
-import ./shop { PieceResult, Printer, Sale }
+import ./shop { Effect, Printer, Sale }
 
 pub const fine = 3
 
@@ -53,7 +53,7 @@ pub fn Ledger.record_sale(edit self, buyer: Printer, sale: Sale) {
   @accounts[Int(sale.seller)].trade += sale.character.price
 }
 
-pub fn Ledger.record_result(edit self, printer: Printer, effect: PieceResult) {
+pub fn Ledger.record_effect(edit self, printer: Printer, effect: Effect) {
   spec before = (old self).account(printer)
   claim @account(printer).pages == before.pages + (if effect is :printed(_) { 1 } else { 0 })
   claim @account(printer).earned

@@ -13,7 +13,7 @@ pub fn take_turn(edit game: Game) -> Outcome {
   claim succeeds
   claim if succeeds and result.effect() is some(:jammed(_)) {
     not blocking.has_safe_pick(old game.shop, old game.turn)
-      and (old game).must_pick()
+      and (old game).cannot_wait_again()
       and every sale: Sale { not (old game.shop).is_safe_purchase(old game.turn, sale) }
   }
 
@@ -25,7 +25,7 @@ pub fn take_turn(edit game: Game) -> Outcome {
 
   // It buys only if that prints its page or it can't wait again, and never into a jam.
   claim if succeeds and result is :bought(_, effect) {
-    effect is :printed(_) or (effect is :set and (old game).must_pick())
+    effect is :printed(_) or (effect is :set and (old game).cannot_wait_again())
   }
 
   // It plays one turn, and only its own.
@@ -51,10 +51,10 @@ pub spec fn follows_the_rules(game: Game, move: Move) -> Bool {
   } else if move is :buy(character, named) {
     named is some(seller)
       and shop.is_safe_purchase(game.turn, Sale { character, seller })
-      and (game.must_pick() or shop.is_last_piece(game.turn, character))
+      and (game.cannot_wait_again() or shop.is_last_piece(game.turn, character))
   } else {
-    (move is :pick(_)) == game.must_pick() and every sale: Sale {
-      if game.must_pick() or shop.is_last_piece(game.turn, sale.character) {
+    (move is :pick(_)) == game.cannot_wait_again() and every sale: Sale {
+      if game.cannot_wait_again() or shop.is_last_piece(game.turn, sale.character) {
         not shop.is_safe_purchase(game.turn, sale)
       }
     }
@@ -79,16 +79,16 @@ pub fn choose_move(game: Game) -> Move {
   }
 
   if best_purchase(game) is some(sale) { return :buy(sale.character, sale.seller) }
-  if not game.must_pick() { return :wait }
+  if not game.cannot_wait_again() { return :wait }
 
   forced = Character.all.first_where(character => shop.can_pick(printer, character))
-  :pick(forced else panic("a printer who must pick has a pick"))
+  :pick(forced else panic("a printer who can't wait again has a pick"))
 }
 
 // A rival with no safe pick buys only to print its page or to escape a fine.
 fn is_worth_buying(game: Game, sale: Sale) -> Bool {
   game.shop.is_safe_purchase(game.turn, sale)
-    and (game.must_pick() or game.shop.is_last_piece(game.turn, sale.character))
+    and (game.cannot_wait_again() or game.shop.is_last_piece(game.turn, sale.character))
 }
 
 // From the poorer seller, then from the one whose turn comes sooner, and then in the font's order.

@@ -62,7 +62,8 @@ pub type Shop { pub readonly case: List<Character>, benches: [OpenPage?; 3] }
 // `stuck` are the printers who could never have finished, and `returned` is the culprit's type.
 pub data Jam { stuck: List<Printer>, returned: List<Character> }
 
-pub type PieceResult = set | printed(Page) | jammed(Jam)
+// What comes of setting type in a page, whether by a pick, a purchase or a swap.
+pub type Effect = set | printed(Page) | jammed(Jam)
 
 pub fn Shop.new() -> Shop {
   Shop { case: font.every_piece(), benches: [none, none, none] }
@@ -298,7 +299,7 @@ pub fn Shop.open_page(edit self, printer: Printer, take page: Page) {
 
 // Moves a piece from the case to the printer's page. If that jams the shop, the printer keeps the
 // page but returns its type. If it completes the page, the page is printed.
-pub fn Shop.pick(edit self, printer: Printer, character: Character) -> PieceResult {
+pub fn Shop.pick(edit self, printer: Printer, character: Character) -> Effect {
   proved require @can_pick(printer, character)
   claim is_settled((old self).with_piece_set(printer, character), self, printer, result)
   claim every anyone: Printer {
@@ -321,7 +322,7 @@ pub fn Shop.pick(edit self, printer: Printer, character: Character) -> PieceResu
 }
 
 // Moves a piece from the seller's page to the buyer's, which then prints or jams as after a pick.
-pub fn Shop.buy(edit self, buyer: Printer, sale: Sale) -> PieceResult {
+pub fn Shop.buy(edit self, buyer: Printer, sale: Sale) -> Effect {
   proved require @can_buy(buyer, sale)
   claim is_settled((old self).with_piece_sold(buyer, sale), self, buyer, result)
   claim every anyone: Printer {
@@ -366,7 +367,7 @@ pub fn Shop.buy(edit self, buyer: Printer, sale: Sale) -> PieceResult {
 }
 
 // Moves the printer's type over to another page, which then prints or jams as after a pick.
-pub fn Shop.swap_page(edit self, printer: Printer, page: Page) -> PieceResult {
+pub fn Shop.swap_page(edit self, printer: Printer, page: Page) -> Effect {
   proved require @has_page(printer)
   claim is_settled((old self).with_page_swapped(printer, page), self, printer, result)
   claim every anyone: Printer {
@@ -394,7 +395,7 @@ pub fn Shop.swap_page(edit self, printer: Printer, page: Page) -> PieceResult {
 }
 
 // Declares a jam or prints the page, if the type that the printer has just set calls for either.
-fn Shop.settle(edit self, printer: Printer) -> PieceResult {
+fn Shop.settle(edit self, printer: Printer) -> Effect {
   claim is_settled(old self, self, printer, result)
   claim if result is not :jammed(_) { @some_order_works() }
 
@@ -412,28 +413,23 @@ fn Shop.settle(edit self, printer: Printer) -> PieceResult {
 // What follows once type has been set in the printer's page, by a pick, a purchase or a swap. A
 // jam is declared exactly when no order of finishing the open pages works. Otherwise the page is
 // printed if that was its last piece. Either way, nobody else's page is touched.
-pub spec fn is_settled(
-  with_piece: Shop,
-  after: Shop,
-  printer: Printer,
-  effect: PieceResult,
-) -> Bool {
-  (effect is :jammed(_)) == not with_piece.some_order_works() and match effect {
-    :set => after == with_piece and with_piece.needs_type(printer)
-    :printed(page) => page == with_piece.bench(printer)?.page
-      and not with_piece.needs_type(printer)
-      and only_emptied(with_piece, after, printer)
+pub spec fn is_settled(unsettled: Shop, after: Shop, printer: Printer, effect: Effect) -> Bool {
+  (effect is :jammed(_)) == not unsettled.some_order_works() and match effect {
+    :set => after == unsettled and unsettled.needs_type(printer)
+    :printed(page) => page == unsettled.bench(printer)?.page
+      and not unsettled.needs_type(printer)
+      and only_emptied(unsettled, after, printer)
       and not after.has_page(printer)
-    :jammed(jam) => jam.returned == with_piece.bench(printer)?.pieces
-      and only_emptied(with_piece, after, printer)
-      and after.bench(printer)?.page == with_piece.bench(printer)?.page
+    :jammed(jam) => jam.returned == unsettled.bench(printer)?.pieces
+      and only_emptied(unsettled, after, printer)
+      and after.bench(printer)?.page == unsettled.bench(printer)?.page
       and after.needs_type(printer)
-      and after.has_bought(printer) == with_piece.has_bought(printer)
+      and after.has_bought(printer) == unsettled.has_bought(printer)
   }
 }
 
 // Either this page has been printed, or it's still unfinished on the printer's bench.
-spec fn keeps_or_prints(after: Shop, printer: Printer, page: Page?, effect: PieceResult) -> Bool {
+spec fn keeps_or_prints(after: Shop, printer: Printer, page: Page?, effect: Effect) -> Bool {
   if effect is :printed(printed) {
     printed == page and not after.has_page(printer)
   } else {

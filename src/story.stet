@@ -4,7 +4,7 @@ import ./font { Character }
 import ./game { Outcome }
 import ./ledger { Ledger, fine }
 import ./pages { Page }
-import ./shop { PieceResult, Printer, Sale, Shop }
+import ./shop { Effect, Printer, Sale, Shop }
 import ./view { labels, name }
 
 // "You pick" or "Daldam picks".
@@ -40,7 +40,7 @@ pub fn turn(before: Shop, printer: Printer, outcome: Outcome) -> Text {
   }
 }
 
-fn swapping(before: Shop, printer: Printer, page: Page, effect: PieceResult) -> Text {
+fn swapping(before: Shop, printer: Printer, page: Page, effect: Effect) -> Text {
   given_up = before.bench(printer) else panic("a printer who swaps has a page")
   titles = "\"{given_up.page.title}\" for \"{page.title}\""
   var text = "{does(printer, "swap")} {titles}: {labels(page.text)}."
@@ -54,7 +54,7 @@ fn swapping(before: Shop, printer: Printer, page: Page, effect: PieceResult) -> 
 }
 
 // `after` is the shop just after the type was set.
-fn printing_or_jam(after: Shop, printer: Printer, effect: PieceResult) -> Text {
+fn printing_or_jam(after: Shop, printer: Printer, effect: Effect) -> Text {
   match effect {
     :set => ""
     :printed(page) => {

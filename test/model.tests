@@ -1,7 +1,7 @@
 import random
 import /src/game { Game, Move }
 import /src/rival
-import /src/shop { PieceResult, Printer }
+import /src/shop { Printer }
 
 fn move_of(real: Game, action: Action) -> Move {
   match action {
@@ -73,7 +73,7 @@ fn random_move(edit real: Game, edit market: Market, edit rng: random.Rng) {
   }
 }
 
-fn check_effect(got: PieceResult, expected: Effect, unsettled: Position) {
+fn check_effect(got: shop.Effect, expected: Effect, unsettled: Position) {
   match got {
     :set => expect expected == :set
     :printed(_) => expect expected == :printed

@@ -1,5 +1,4 @@
-// Lines that get an answer, and change nothing. `answer_to` checks that none costs a turn or a
-// coin.
+// Lines that only get an answer. `answer_to` checks that none of them costs a turn or a coin.
 import server/scenarios
 import /src/main { answer_to, transcript }
 
