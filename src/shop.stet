@@ -297,113 +297,49 @@ pub fn Shop.open_page(edit self, printer: Printer, take page: Page) {
   proof an_empty_page_jams_nobody(old self, self, printer)
 }
 
-// Moves a piece from the case to the printer's page. If that jams the shop, the printer keeps the
-// page but returns its type. If it completes the page, the page is printed.
+// Moves a piece from the case to the printer's page, which may then print or jam.
 pub fn Shop.pick(edit self, printer: Printer, character: Character) -> Effect {
   proved require @can_pick(printer, character)
   claim is_settled((old self).with_piece_set(printer, character), self, printer, result)
-  claim every anyone: Printer {
-    @has_bought(anyone) == (@has_page(anyone) and (old self).has_bought(anyone))
-  }
+  claim proof_hints(old self, self, printer, result, (old self).bench(printer)?.page, none)
 
-  claim keeps_or_prints(self, printer, (old self).bench(printer)?.page, result)
-  claim every other: Printer { other == printer or @bench(other) == (old self).bench(other) }
-
-  // Returning the culprit's type is always enough to clear a jam.
-  claim if (old self).some_order_works() { @some_order_works() }
-
-  self = @with_piece_set(printer, character)
-  effect = @settle(printer)
-  if effect is :jammed(_) {
-    proof an_empty_page_jams_nobody(old self, self, printer)
-  }
-
-  effect
+  @settle(printer, @with_piece_set(printer, character))
 }
 
-// Moves a piece from the seller's page to the buyer's, which then prints or jams as after a pick.
+// Moves a piece from the seller's page to the buyer's, which may then print or jam.
 pub fn Shop.buy(edit self, buyer: Printer, sale: Sale) -> Effect {
   proved require @can_buy(buyer, sale)
   claim is_settled((old self).with_piece_sold(buyer, sale), self, buyer, result)
-  claim every anyone: Printer {
-    @has_bought(anyone)
-      == (@has_page(anyone) and (anyone == buyer or (old self).has_bought(anyone)))
-  }
+  claim proof_hints(old self, self, buyer, result, (old self).bench(buyer)?.page, sale.seller)
 
-  claim every anyone: Printer {
-    @has_page(anyone)
-      == ((old self).has_page(anyone) and not (anyone == buyer and result is :printed(_)))
-  }
-
-  claim keeps_or_prints(self, buyer, (old self).bench(buyer)?.page, result)
-  claim every c: Character {
-    result is not :set or @held(buyer, c) >= (old self).held(buyer, c)
-  }
-
-  // The others keep their pages and their purchases, and only the seller loses a piece.
-  claim every other: Printer {
-    if other != buyer {
-      @bench(other)?.page == (old self).bench(other)?.page
-        and @purchase(other) == (old self).purchase(other)
-        and (other == sale.seller or @bench(other) == (old self).bench(other))
-    }
-  }
-
-  // Every page that stays open still needs type, if it did before.
-  claim every anyone: Printer {
-    if (old self).needs_type(anyone) and @has_page(anyone) { @needs_type(anyone) }
-  }
-
-  // Returning the buyer's type is enough to clear a jam, though the seller is now a piece short.
-  claim if (old self).some_order_works() { @some_order_works() }
-
-  self = @with_piece_sold(buyer, sale)
-  effect = @settle(buyer)
-  if effect is :jammed(_) {
-    proof an_empty_page_jams_nobody(old self, self, buyer)
-  }
-
-  effect
+  @settle(buyer, @with_piece_sold(buyer, sale))
 }
 
-// Moves the printer's type over to another page, which then prints or jams as after a pick.
+// Moves the printer's type over to another page, which may then print or jam.
 pub fn Shop.swap_page(edit self, printer: Printer, page: Page) -> Effect {
   proved require @has_page(printer)
   claim is_settled((old self).with_page_swapped(printer, page), self, printer, result)
-  claim every anyone: Printer {
-    @has_bought(anyone) == (@has_page(anyone) and (old self).has_bought(anyone))
-  }
+  claim proof_hints(old self, self, printer, result, page, none)
 
-  claim every c: Character {
-    result is not :set
-      or @held(printer, c) == min((old self).held(printer, c), c.count_in(page.text))
-  }
-
-  claim keeps_or_prints(self, printer, page, result)
-  claim every other: Printer { other == printer or @bench(other) == (old self).bench(other) }
-
-  // Returning the printer's type is enough to clear a jam, whatever the new page needs.
-  claim if (old self).some_order_works() { @some_order_works() }
-
-  self = @with_page_swapped(printer, page)
-  effect = @settle(printer)
-  if effect is :jammed(_) {
-    proof an_empty_page_jams_nobody(old self, self, printer)
-  }
-
-  effect
+  @settle(printer, @with_page_swapped(printer, page))
 }
 
-// Declares a jam or prints the page, if the type that the printer has just set calls for either.
-fn Shop.settle(edit self, printer: Printer) -> Effect {
-  claim is_settled(old self, self, printer, result)
-  claim if result is not :jammed(_) { @some_order_works() }
+// Ends a pick, a purchase or a swap. `unsettled` is the shop just after the type has moved.
+fn Shop.settle(edit self, printer: Printer, take unsettled: Shop) -> Effect {
+  proved require others_gained_nothing(self, unsettled, printer)
+  claim is_settled(old unsettled, self, printer, result)
 
+  // Returning the culprit's type is always enough to clear a jam, even if a seller is now a piece
+  // short, or the page is a new one.
+  claim if (old self).some_order_works() or result is not :jammed(_) { @some_order_works() }
+
+  self = unsettled
   stuck = @stuck_printers()
   if not stuck.is_empty() {
     purchase = if @has_bought(printer) { Purchase.returned } else { Purchase.unused }
     open = @close_page(printer)
     @benches[Int(printer)] = OpenPage { page: open.page, purchase }
+    proof an_empty_page_jams_nobody(old self, self, printer)
     return :jammed(Jam { stuck, returned: open.pieces })
   }
 
@@ -428,13 +364,43 @@ pub spec fn is_settled(unsettled: Shop, after: Shop, printer: Printer, effect: E
   }
 }
 
-// Either this page has been printed, or it's still unfinished on the printer's bench.
-spec fn keeps_or_prints(after: Shop, printer: Printer, page: Page?, effect: Effect) -> Bool {
-  if effect is :printed(printed) {
+// These aren't rules. They follow from `is_settled`, and are spelled out only to help prove
+// `Game.play`. `page` is the one that the type went into, and `seller` is none unless it was
+// bought.
+spec fn proof_hints(
+  before: Shop,
+  after: Shop,
+  printer: Printer,
+  effect: Effect,
+  page: Page?,
+  seller: Printer?,
+) -> Bool {
+  keeps_or_prints = if effect is :printed(printed) {
     printed == page and not after.has_page(printer)
   } else {
-    after.bench(printer)?.page == page and after.needs_type(printer)
+    after.bench(printer)?.page == page
+      and after.needs_type(printer)
+      and after.has_bought(printer) == (before.has_bought(printer) or seller is not none)
   }
+
+  buyer_loses_nothing = every c: Character {
+    seller is none or effect is not :set or after.held(printer, c) >= before.held(printer, c)
+  }
+
+  leaves_the_others = every other: Printer {
+    if other == seller {
+      after.bench(other)?.page == before.bench(other)?.page
+        and after.purchase(other) == before.purchase(other)
+        and after.needs_type(other)
+    } else {
+      other == printer or after.bench(other) == before.bench(other)
+    }
+  }
+
+  keeps_or_prints
+    and buyer_loses_nothing
+    and leaves_the_others
+    and (after.some_order_works() or not before.some_order_works())
 }
 
 // Takes the printer's page off their bench, and returns its type to the case.
@@ -456,13 +422,19 @@ spec fn only_emptied(before: Shop, after: Shop, printer: Printer) -> Bool {
   }
 }
 
-// The printer now holds nothing, and the others have the same pages, with no more type in them.
-spec fn only_gave_back(before: Shop, after: Shop, printer: Printer) -> Bool {
-  (every c: Character { after.held(printer, c) == 0 }) and every other: Printer, c: Character {
+// The others have the same pages, with no more type in them.
+spec fn others_gained_nothing(before: Shop, after: Shop, printer: Printer) -> Bool {
+  every other: Printer, c: Character {
     given_back = before.held(other, c) - after.held(other, c)
     other == printer
       or (given_back >= 0 and after.lacks(other, c) == before.lacks(other, c) + given_back)
   }
+}
+
+// The same, and the printer now holds nothing.
+spec fn only_gave_back(before: Shop, after: Shop, printer: Printer) -> Bool {
+  others_gained_nothing(before, after, printer)
+    and every c: Character { after.held(printer, c) == 0 }
 }
 
 // A purchase finishes the buyer's page exactly when `is_last_piece` says that it will.
