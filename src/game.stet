@@ -6,6 +6,8 @@ import ./ledger { Ledger }
 import ./pages { Page }
 import ./shop { Effect, OpenPage, Printer, Sale, Shop, is_settled }
 
+part game_rules
+
 pub const book_pages = 12
 const pages_on_offer = 3
 
@@ -73,12 +75,6 @@ spec fn pages_open(shop: Shop) -> Int { Printer.all.count(printer => shop.has_pa
 
 spec fn pages_credited(ledger: Ledger) -> Int {
   ledger.account(:you).pages + ledger.account(:seokchan).pages + ledger.account(:daldam).pages
-}
-
-// How many copies of the page are on a bench, on offer or still to come.
-spec fn copies_in_play(game: Game, page: Page) -> Int {
-  game.unclaimed.count(each => each == page)
-    + Printer.all.count(printer => game.shop.bench(printer)?.page == page)
 }
 
 // Starts a game whose pages go on offer in this order.
@@ -192,180 +188,21 @@ fn sale_to(shop: Shop, buyer: Printer, character: Character, named: Printer?) ->
   Sale { character, seller }
 }
 
-// The page that a turn's type went into: the new one after a swap, and else the one on the bench.
-spec fn page_worked_on(before: Game, outcome: Outcome) -> Page? {
-  if outcome is :swapped(page, _) { page } else { before.shop.bench(before.turn)?.page }
-}
-
 // Takes a turn, or fails with a Refusal.
 pub fn Game.play(edit self, move: Move) -> Outcome {
   proved require not @is_over()
   claim fails == ((old self).refusal(move) is not none)
   claim if fails { self == old self }
 
-  // The player is followed by Seokchan, then Daldam, then the player again.
-  claim if succeeds {
-    (old @turn, @turn) is (:you, :seokchan) | (:seokchan, :daldam) | (:daldam, :you)
-  }
-
-  // The chosen offer goes to the printer's bench, and is the only page that leaves the manuscript.
-  claim if succeeds {
-    if move is :claim_page(at) {
-      chosen = (old self).offers()[at]
-      result == :claimed(chosen)
-        and @shop.bench(old @turn) == OpenPage { page: chosen }
-        and @unclaimed == (old @unclaimed)[..at] + (old @unclaimed)[at + 1..]
-    } else if move is :swap_page(at) {
-      result is :swapped(chosen, _)
-        and chosen == (old self).offers()[at]
-        and @unclaimed == (old @unclaimed)[..at] + (old @unclaimed)[at + 1..]
-    } else {
-      @unclaimed == old @unclaimed
-    }
-  }
-
-  // No page ever comes into play, and the one that's given up in a swap goes out of it.
-  claim if succeeds {
-    every page: Page {
-      is_given_up = move is :swap_page(_) and (old @shop).bench(:you)?.page == page
-      copies_in_play(self, page)
-        <= copies_in_play(old self, page) - (if is_given_up { 1 } else { 0 })
-    }
-  }
-
-  // Only swapping uses the swap, and nothing gives it back.
-  claim if succeeds { @has_swapped == (old @has_swapped or move is :swap_page(_)) }
-
-  // Waiting with a piece to pick uses up the printer's pass, and any other turn gives it back.
-  claim if succeeds {
-    @has_passed[Int(old @turn)] == (move is :wait and (old self).has_pick())
-  }
-
-  // The only move that jams the shop is an unsafe pick, purchase or swap.
-  claim if succeeds {
-    (result.effect() is some(:jammed(_)))
-      == ((move is :pick(character) and not (old @shop).is_safe_pick(old @turn, character))
-        or (result is :bought(sale, _) and not (old @shop).is_safe_purchase(old @turn, sale))
-        or (result is :swapped(page, _)
-          and not (old @shop).with_page_swapped(old @turn, page).some_order_works()))
-  }
-
-  // A wait moves nothing. A pick sets just that piece, and prints the page if it was the last.
-  claim if succeeds and move is :wait { result is :waited and @shop == old @shop }
-  claim if succeeds and move is :pick(picked) {
-    unsettled = (old @shop).with_piece_set(old @turn, picked)
-    result is :picked(c, effect) and c == picked and is_settled(unsettled, @shop, old @turn, effect)
-  }
-
-  // A purchase does the same, with a piece from the seller who was named, or else the only one.
-  claim if succeeds and move is :buy(character, named) {
-    result is :bought(sale, effect)
-      and sale.character == character
-      and (named is none or named == sale.seller)
-      and (old @shop).can_buy(old @turn, sale)
-      and is_settled((old @shop).with_piece_sold(old @turn, sale), @shop, old @turn, effect)
-  }
-
-  // So does a swap, with the pieces that move over to the new page.
-  claim if succeeds and move is :swap_page(_) {
-    result is :swapped(page, effect)
-      and is_settled((old @shop).with_page_swapped(old @turn, page), @shop, old @turn, effect)
-  }
-
-  // A swap changes no rival's page, pieces or coins.
-  claim if move is :swap_page(_) {
-    every rival: Printer {
-      rival == :you
-        or (@shop.bench(rival) == (old @shop).bench(rival)
-          and @ledger.account(rival) == (old @ledger).account(rival))
-    }
-  }
-
-  // The buyer pays the seller 1 coin, or 2 for king or bell, jam or no jam. Nothing else is trade.
-  claim if succeeds {
-    every printer: Printer {
-      gain = @ledger.account(printer).trade - (old @ledger).account(printer).trade
-      if result is :bought(sale, _) and (printer == old @turn or printer == sale.seller) {
-        price = if sale.character is :king | :bell { 2 } else { 1 }
-        gain == (if printer == sale.seller { price } else { -price })
-      } else {
-        gain == 0
-      }
-    }
-  }
-
-  // Only buying uses a printer's purchase, and only printing the page gives it back.
-  claim if succeeds {
-    every printer: Printer {
-      buys = printer == old @turn and move is :buy(_, _)
-      @shop.has_bought(printer)
-        == (@shop.has_page(printer) and (buys or (old @shop).has_bought(printer)))
-    }
-  }
-
-  // Nobody else can take a bought piece from its buyer.
-  claim every other: Printer {
-    if other != old @turn and (old @shop).purchase(other) is :held(c) {
-      @shop.purchase(other) == :held(c) and @shop.held(other, c) > 0
-    }
-  }
-
-  // A printer is paid for printing and fined for jamming, and for nothing else.
-  claim if succeeds {
-    before = (old @ledger).account(old @turn)
-    after = @ledger.account(old @turn)
-    after.pages == before.pages + (if result.effect() is some(:printed(_)) { 1 } else { 0 })
-      and after.earned
-        == before.earned + (if result.effect() is some(:printed(page)) { page.pay() } else { 0 })
-      and after.jams == before.jams + (if result.effect() is some(:jammed(_)) { 1 } else { 0 })
-  }
-
-  // The page that's paid for is the one that the printer had claimed, or has just swapped for.
-  claim if succeeds and result.effect() is some(:printed(page)) {
-    page == page_worked_on(old self, result)
-  }
-
-  // A page stays on its bench until it's printed or swapped, even through a jam.
-  claim if succeeds and move is not :claim_page(_) and result.effect() is not some(:printed(_)) {
-    @shop.bench(old @turn)?.page == page_worked_on(old self, result)
-  }
-
-  // A printer gives back all of their type if they print or jam, and otherwise only what a swap
-  // has no place for.
-  claim if succeeds {
-    every c: Character {
-      if result.effect() is some(:printed(_) | :jammed(_)) {
-        @shop.held(old @turn, c) == 0
-      } else if result is :swapped(page, _) {
-        @shop.held(old @turn, c) == min((old @shop).held(old @turn, c), c.count_in(page.text))
-      } else {
-        @shop.held(old @turn, c) >= (old @shop).held(old @turn, c)
-      }
-    }
-  }
-
-  // The turn counts once against each printer who was blocking it, and against nobody else.
-  claim if succeeds {
-    blamed = blocking.blockers(old @shop, old @turn)
-    every holder: Printer {
-      @ledger.times_blocked(holder, old @turn)
-        == (old @ledger).times_blocked(holder, old @turn) + (if blamed.has(holder) { 1 } else { 0 })
-    }
-  }
-
-  // Nobody loses a coin, a page or a pass on another printer's turn, and only a seller a piece.
-  claim if succeeds {
-    every other: Printer {
-      before = (old @ledger).account(other)
-      sells = result is :bought(sale, _) and sale.seller == other
-      if other != old @turn {
-        @ledger.account(other) == ledger.Account { ..before, trade: @ledger.account(other).trade }
-          and @shop.bench(other)?.page == (old @shop).bench(other)?.page
-          and (sells or @shop.bench(other) == (old @shop).bench(other))
-          and @has_passed[Int(other)] == (old @has_passed)[Int(other)]
-      }
-    }
-  }
+  // game_rules.stet spells these out.
+  claim if succeeds { keeps_turn_rules(old self, move, result, self) }
+  claim if succeeds { keeps_page_rules(old self, move, result, self) }
+  claim if succeeds { keeps_pick_rules(old self, move, result, self) }
+  claim if succeeds { keeps_purchase_rules(old self, move, result, self) }
+  claim if succeeds { keeps_swap_rules(old self, move, result, self) }
+  claim if succeeds { keeps_print_and_jam_rules(old self, move, result, self) }
+  claim if succeeds { blames_the_blockers(old self, self) }
+  claim if succeeds { leaves_the_others_alone(old self, result, self) }
 
   if @refusal(move) is some(reason) { fail reason }
   printer = @turn
