@@ -1,4 +1,5 @@
 // What the player can type, and what they're told about it.
+import ./choices { Choices }
 import ./font { Character }
 import ./game { Game, Move, Refusal, book_pages }
 import ./ledger { fine }
@@ -100,22 +101,21 @@ fn parse_printer(word: Str) -> Printer? {
 
 fn stands_for(word: Str, label: Str) -> Bool { word == label or word == label.first_bytes(1) }
 
-pub fn prompt(game: Game) -> Text {
-  if not game.shop.has_page(:you) { return "Claim a page, 1 to {game.offers().size}." }
-  purchases = game.shop.sales(:you).map(sale => "\nOr buy {story.terms(sale)}.").join("")
-  swapping = if game.player_can_swap() {
-    "\nOr swap your page, 1 to {game.offers().size}."
-  } else {
-    ""
-  }
+pub fn prompt(choices: Choices) -> Text {
+  if choices.can_claim { return "Claim a page, 1 to {choices.offer_count}." }
 
-  if not game.has_pick() {
-    return "The case has nothing for you. You may wait.{purchases}{swapping}"
-  }
+  var lines: List<Text> = [picking_or_waiting(choices)]
+  for sale in choices.purchases { lines.push("Or buy {story.terms(sale)}.") }
+  if choices.can_swap { lines.push("Or swap your page, 1 to {choices.offer_count}.") }
+  lines.join("\n")
+}
 
-  choices = Character.all.filter(c => game.shop.can_pick(:you, c)).map(c => c.name).join(", ")
-  waiting = if game.cannot_wait_again() { "You can't wait again." } else { "Or wait." }
-  "Pick a piece: {choices}. {waiting}{purchases}{swapping}"
+fn picking_or_waiting(choices: Choices) -> Text {
+  if not choices.can_pick() { return "The case has nothing for you. You may wait." }
+
+  pieces = choices.picks.map(character => character.name).join(", ")
+  waiting = if choices.can_wait { "Or wait." } else { "You can't wait again." }
+  "Pick a piece: {pieces}. {waiting}"
 }
 
 table instead_of_waiting(can_buy: Bool, can_swap: Bool) -> Str {
@@ -133,20 +133,20 @@ pub fn explain_slip(game: Game, slip: Slip) -> Text {
     :short_quit => "To leave the game, type quit."
     :unnumbered_swap => {
       refusal = game.refusal(:swap_page(0)) else return swap_hint
-      explain(game, refusal)
+      explain(Choices.of(game), refusal)
     }
     :wrong_price(Sale { character, seller }) => {
       refusal = game.refusal(:buy(character, seller))
         else return "A {character.name} costs {story.coins(character.price)}."
-      explain(game, refusal)
+      explain(Choices.of(game), refusal)
     }
   }
 }
 
-pub fn explain(game: Game, refusal: Refusal) -> Text {
+pub fn explain(choices: Choices, refusal: Refusal) -> Text {
   match refusal {
     :has_page => {
-      hint = if game.player_can_swap() { "\n{swap_hint}" } else { "" }
+      hint = if choices.can_swap { "\n{swap_hint}" } else { "" }
       "Finish your page before you claim another.{hint}"
     }
     :has_no_page => "You have no page yet."
@@ -154,8 +154,8 @@ pub fn explain(game: Game, refusal: Refusal) -> Text {
     :not_needed(character) => "Your page has no empty place for a {character.name}."
     :not_in_case(character) => "The case has no {character.name} left."
     :cannot_wait_again => {
-      choices = instead_of_waiting(not game.shop.sales(:you).is_empty(), game.player_can_swap())
-      "You waited last turn, so now you have to {choices}."
+      moves = instead_of_waiting(choices.can_buy(), choices.can_swap)
+      "You waited last turn, so now you have to {moves}."
     }
     :has_bought => "You've used your purchase. It comes back when you next claim a page."
     :enough_in_case(character) => "The case has enough {character.name} for your page."

@@ -52,9 +52,9 @@ test "no line makes the parser panic" (line: Text) { _ = parse(line) }
 
 test "the prompt lists unsafe picks too, and says when the pass is used up" {
   texts: List<List<Character>> = [[:king, :bell, :sky], [:king, :bell], [:pine]]
-  expect prompt(game_with(texts, []))
+  expect prompt(Choices.of(game_with(texts, [])))
     == "Pick a piece: sky, bell, king. Or wait.\nOr swap your page, 1 to 3."
-  expect prompt(game_with(texts, [:wait, :pick(:king), :wait])) == """
+  expect prompt(Choices.of(game_with(texts, [:wait, :pick(:king), :wait]))) == """
     Pick a piece: sky, bell. You can't wait again.
     Or buy king from Seokchan for 2 coins.
     Or swap your page, 1 to 3.
@@ -63,7 +63,7 @@ test "the prompt lists unsafe picks too, and says when the pass is used up" {
 
 test "a refused wait suggests buying only if there's something to buy" {
   game = game_with([[:king, :sky], [:king, :bell], [:pine]], [:wait, :pick(:bell), :wait])
-  expect explain(game, :cannot_wait_again)
+  expect explain(Choices.of(game), :cannot_wait_again)
     == "You waited last turn, so now you have to pick or swap."
 }
 
@@ -73,13 +73,14 @@ test "once the swap is used, neither the prompt nor a refused wait suggests it" 
     [[:moon], [:king, :bell], [:pine, :pine], [:king, :sky]],
     [:swap_page(0), :wait, :pick(:pine), :wait, :pick(taken), :wait],
   )
-  expect explain(game, :cannot_wait_again) == "You waited last turn, so now you have to {choices}."
-  expect not prompt(game).contains("swap")
+  expect explain(Choices.of(game), :cannot_wait_again)
+    == "You waited last turn, so now you have to {choices}."
+  expect not prompt(Choices.of(game)).contains("swap")
 }
 
 // What each of the prompt's further lines offers, such as "buy king from Daldam for 2 coins".
 fn offered(played: Game) -> List<Text> {
-  prompt(played)
+  prompt(Choices.of(played))
     .lines()
     .filter_map(line => line.strip_prefix("Or "))
     .map(offer => "{offer.trim_suffix(".").cut(',').0}")
@@ -115,7 +116,7 @@ test "help rules out each way to finish that a fined player might point to" (see
       expect help_rules_out("purchase")
     }
 
-    if not before.player_can_swap() { continue }
+    if not Choices.of(before).can_swap { continue }
     for page in before.offers() {
       var swapped = copy jammed
       if swapped.swap_page(:you, page) is not :jammed(_) { expect help_rules_out("swap") }
@@ -163,7 +164,7 @@ test "whatever a refusal says is true of the game so far" (seed: Int) {
       refusal = now.refusal(attempt) else continue
       var facts = turn_facts(now, memory, attempt)
       if attempt is :pick(c) | :buy(c, _) { facts += piece_facts(now.shop, c) }
-      untrue = explain(now, refusal)
+      untrue = explain(Choices.of(now), refusal)
         .lines()
         .filter(line => not facts.any(((words, is_true)) => is_true and line.starts_with(words)))
       expect untrue == []

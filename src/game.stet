@@ -113,12 +113,7 @@ pub fn Game.is_over(self) -> Bool {
   @ledger.pages_printed() >= book_pages
 }
 
-// Whether the case has any piece, safe or not, for the printer whose turn it is.
-pub fn Game.has_pick(self) -> Bool {
-  claim result == any c: Character { @shop.lacks(@turn, c) > 0 and @shop.in_case(c) > 0 }
-
-  Character.all.any(character => @shop.can_pick(@turn, character))
-}
+pub fn Game.has_pick(self) -> Bool { @shop.has_pick(@turn) }
 
 // Whether the printer has to pick, buy or swap, since a wait would be their second pass running.
 pub fn Game.cannot_wait_again(self) -> Bool {
@@ -126,9 +121,6 @@ pub fn Game.cannot_wait_again(self) -> Bool {
 
   @has_passed[Int(@turn)] and @has_pick()
 }
-
-// Whether the player has a page, and may still swap it.
-pub fn Game.player_can_swap(self) -> Bool { @shop.has_page(:you) and not @has_swapped }
 
 pub fn Game.refusal(self, move: Move) -> Refusal? {
   // These moves are allowed, and no others. A move is allowed even if it would jam.
@@ -146,9 +138,8 @@ pub fn Game.refusal(self, move: Move) -> Refusal? {
   has_page = @shop.has_page(@turn)
   match move {
     :claim_page(_) if has_page => :has_page
-    :pick(_) | :buy(_, _) | :swap_page(_) | :wait if not has_page => :has_no_page
-    :swap_page(_) if @turn != :you => :not_the_player
-    :swap_page(_) if @has_swapped => :has_swapped
+    :pick(_) | :buy(_, _) | :wait if not has_page => :has_no_page
+    :swap_page(_) if @refusal_to_swap() is some(reason) => reason
     :claim_page(at) | :swap_page(at) => if 0 <= at < @offers().size { none } else { :not_on_offer }
     :pick(character) | :buy(character, _) if @shop.lacks(@turn, character) == 0 =>
       :not_needed(character)
@@ -156,6 +147,13 @@ pub fn Game.refusal(self, move: Move) -> Refusal? {
     :buy(character, named) => @refusal_to_sell(character, named)
     :wait => if @cannot_wait_again() { :cannot_wait_again } else { none }
   }
+}
+
+// Why the printer can't swap, whichever offer they choose.
+pub fn Game.refusal_to_swap(self) -> Refusal? {
+  if not @shop.has_page(@turn) { return :has_no_page }
+  if @turn != :you { return :not_the_player }
+  if @has_swapped { :has_swapped } else { none }
 }
 
 fn Game.refusal_to_sell(self, character: Character, named: Printer?) -> Refusal? {

@@ -140,7 +140,7 @@ test "a swap that jams is fined, and isn't given back" {
     [:pick(:king), :pick(:bell), :wait, :swap_page(0)],
   )
   expect game.ledger.account(:you) == ledger.Account { jams: 1 }
-  expect game.shop.has_page(:you) and not game.player_can_swap()
+  expect game.shop.has_page(:you) and game.has_swapped
 }
 
 test "in any game there's a legal move, and somebody to blame for a blocked turn" (seed: Int) {

@@ -3,6 +3,7 @@
 // Reads the player's commands a line at a time, and plays the two rivals in between.
 import cli
 import io
+import ./choices { Choices }
 import ./command
 import ./game { Game, Refusal }
 import ./layout
@@ -50,15 +51,15 @@ fn players_turn(edit game: Game, edit input: io.Reader) -> Bool {
   }
 
   before = game.shop
-  has_choice = game.has_pick() or not before.sales(:you).is_empty() or game.player_can_swap()
-  if before.has_page(:you) and not has_choice {
+  choices = Choices.of(game)
+  if choices.can_only_wait() {
     say(story.turn(before, :you, game.play(:wait)))
     return true
   }
 
   print_board(game)
   loop {
-    say(command.prompt(game))
+    say(command.prompt(choices))
     line = input.read_line() else return false
     match command.parse(line.utf8_lossy()) {
       none => say("That isn't a command. Type help to list them.")
@@ -69,7 +70,7 @@ fn players_turn(edit game: Game, edit input: io.Reader) -> Bool {
       some(:quit) => return false
       some(:play(move)) => {
         outcome = game.play(move) catch refusal {
-          say(command.explain(game, refusal))
+          say(command.explain(choices, refusal))
           continue
         }
 

@@ -103,6 +103,13 @@ pub fn Shop.can_pick(self, printer: Printer, character: Character) -> Bool {
   @lacks(printer, character) > 0 and @in_case(character) > 0
 }
 
+// Whether the case has any piece, safe or not, for the printer's page.
+pub fn Shop.has_pick(self, printer: Printer) -> Bool {
+  claim result == any c: Character { @lacks(printer, c) > 0 and @in_case(c) > 0 }
+
+  Character.all.any(character => @can_pick(printer, character))
+}
+
 pub fn Shop.purchase(self, printer: Printer) -> Purchase { @bench(printer)?.purchase else :unused }
 
 pub fn Shop.has_bought(self, printer: Printer) -> Bool { @purchase(printer) != :unused }

@@ -92,8 +92,8 @@ fn waiting(shop: Shop, printer: Printer) -> Text {
     return "{does(printer, "wait")}, though there was a safe pick."
   }
 
-  could_jam = Character.all.any(character => shop.can_pick(printer, character))
-  var text = does(printer, "wait") + if could_jam { " rather than jam." } else { ", blocked." }
+  var text = does(printer, "wait")
+    + if shop.has_pick(printer) { " rather than jam." } else { ", blocked." }
   for holder in blockers {
     text.add(" {does(holder, "hold")} {names(blocking.withheld(shop, holder, printer))}.")
   }

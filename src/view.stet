@@ -1,4 +1,5 @@
 // The tables that the player reads: the shop, the pages on offer and the ledger.
+import ./choices { Choices }
 import ./font { Character }
 import ./game { Game, book_pages }
 import ./layout { Row }
@@ -65,7 +66,7 @@ fn offer_row(shop: Shop, number: Int, page: Page) -> Row {
 pub fn board(game: Game) -> Text {
   var rows: List<Row> = [Row { cells: ["", "Page", "Pays", "Holds"], entries: ["Needs"] }]
   for printer in Printer.all { rows.push(bench_row(game.shop, printer)) }
-  if not game.shop.has_page(:you) or game.player_can_swap() {
+  if Choices.of(game).can_take_offer() {
     rows.push(Row { cells: ["On offer:"] })
     for at, page in game.offers() { rows.push(offer_row(game.shop, at + 1, page)) }
   }

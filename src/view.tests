@@ -118,7 +118,7 @@ test "every board fits in 80 columns, and shows each piece under its heading" (s
       check_row(printed, name(printer), open.page, played.shop, printer)
     }
 
-    if not played.shop.has_page(:you) or played.player_can_swap() {
+    if not played.shop.has_page(:you) or played.refusal(:swap_page(0)) is none {
       for at, page in played.offers() { check_row(printed, "  {at + 1}", page, played.shop, :you) }
     }
 
