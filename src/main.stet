@@ -3,10 +3,13 @@
 // Reads the player's commands a line at a time, and plays the two rivals in between.
 import cli
 import io
+import ./answer
 import ./choices { Choices }
 import ./command
 import ./game { Game, Refusal }
+import ./help
 import ./layout
+import ./prompt
 import ./rival
 import ./story
 import ./view
@@ -59,18 +62,18 @@ fn players_turn(edit game: Game, edit input: io.Reader) -> Bool {
 
   print_board(game)
   loop {
-    say(command.prompt(choices))
+    say(prompt.text(choices))
     line = input.read_line() else return false
     match command.parse(line.utf8_lossy()) {
-      none => say("That isn't a command. Type help to list them.")
+      none => say(answer.no_command)
       some(:look) => print_board(game)
       some(:ledger) => say(view.ledger_table(game.ledger))
-      some(:help) => say(command.help)
-      some(:slip(slip)) => say(command.explain_slip(game, slip))
+      some(:help) => say(help.text)
+      some(:slip(slip)) => say(answer.to_slip(slip, game))
       some(:quit) => return false
       some(:play(move)) => {
         outcome = game.play(move) catch refusal {
-          say(command.explain(choices, refusal))
+          say(answer.to_refused(move, refusal, choices))
           continue
         }
 
@@ -96,7 +99,7 @@ fn main() -> u8 {
 
   options = cli.read<Options>("typecase") catch e { return cli.report(e) }
   seed = options.seed else Random.below(1_000_000)
-  say("{command.help}\n\nTo play these pages again, start with --seed {seed}.")
+  say("{help.text}\n\nTo play these pages again, start with --seed {seed}.")
 
   var game = Game.shuffled(seed), input = io.stdin()
   while not game.is_over() {
