@@ -28,15 +28,24 @@ pub fn parse(line: Str) -> Command? {
     ["buy", label, "from", seller, "for", price, "coin" | "coins"] =>
       parse_terms(label, seller, price)
     ["swap"] | ["swap", "your", "page"] => :slip(:unnumbered_swap)
-    ["swap", number] => :play(try parse_swap(number))
+    ["swap", number] => :play(:swap_page(try parse_offer(number)))
     [word] => :play(try (parse_claim(word) else parse_pick(word)))
     else => none
   }
 }
 
+// The player numbers the offers from 1, and a move from 0. The game judges whether one is there.
+fn parse_offer(word: Str) -> Int? {
+  number = try word.to_int()
+  number.checked_sub(1)
+}
+
+// A claim can be a bare number, so unlike a swap it takes only one that could count something. `-1`
+// is no command, and `claim -1` reads the same.
 fn parse_claim(word: Str) -> Move? {
-  number = try Size.of(try word.to_int())
-  :claim_page(number - 1)
+  at = try parse_offer(word)
+  if Size.of(at + 1) is none { return none }
+  :claim_page(at)
 }
 
 fn parse_terms(label: Str, seller: Str, price: Str) -> Command? {
@@ -44,11 +53,6 @@ fn parse_terms(label: Str, seller: Str, price: Str) -> Command? {
   amount = try price.to_int()
   if amount != sale.character.price { return :slip(:wrong_price(sale)) }
   :play(:buy(sale.character, sale.seller))
-}
-
-fn parse_swap(word: Str) -> Move? {
-  number = try word.to_int()
-  :swap_page(try number.checked_sub(1))
 }
 
 fn parse_pick(word: Str) -> Move? { :pick(try parse_character(word)) }
