@@ -3,8 +3,7 @@ import ./choices { Choices }
 import ./command { Slip }
 import ./game { Game, Move, Refusal }
 import ./shop { Sale }
-import ./story
-import ./view { name }
+import ./wording { coins, name }
 
 pub const no_command = "That isn't a command. Type help to list them."
 const swap_hint = "To swap, type swap and the offer's number."
@@ -33,8 +32,7 @@ fn hint(slip: Slip) -> Text {
   match slip {
     :short_quit => "To leave the game, type quit."
     :unnumbered_swap => swap_hint
-    :wrong_price(Sale { character, .. }) =>
-      "A {character.name} costs {story.coins(character.price)}."
+    :wrong_price(Sale { character, .. }) => "A {character.name} costs {coins(character.price)}."
   }
 }
 

@@ -1,12 +1,12 @@
 // Asks the player for a move, by listing their choices.
 import ./choices { Choices }
-import ./story
+import ./wording { terms }
 
 pub fn text(choices: Choices) -> Text {
   if choices.can_claim { return "Claim a page, 1 to {choices.offer_count}." }
 
   var lines: List<Text> = [picking_or_waiting(choices)]
-  for sale in choices.purchases { lines.push("Or buy {story.terms(sale)}.") }
+  for sale in choices.purchases { lines.push("Or buy {terms(sale)}.") }
   if choices.can_swap { lines.push("Or swap your page, 1 to {choices.offer_count}.") }
   lines.join("\n")
 }

@@ -37,10 +37,10 @@ test "each purchase or swap in a prompt is a command, and a purchase buys what i
   for (before, _) in random_turns(seed) {
     for words in offered(before) {
       expect parse(words) is not none
-      terms = words.strip_prefix("buy ") else continue
+      listed = words.strip_prefix("buy ") else continue
       some(:play(move)) = parse(words) else panic("a listed purchase is a move")
       var after = copy before
-      expect after.play(move) is :bought(sale, _) and story.terms(sale) == terms
+      expect after.play(move) is :bought(sale, _) and terms(sale) == listed
     }
   }
 }

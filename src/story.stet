@@ -4,24 +4,8 @@ import ./font { Character }
 import ./game { Outcome }
 import ./ledger { Ledger, fine }
 import ./pages { Page }
-import ./shop { Effect, Printer, Sale, Shop }
-import ./view { labels, name }
-
-// "You pick" or "Daldam picks".
-fn does(printer: Printer, verb: Str) -> Text {
-  if printer == :you { "You {verb}" } else { "{name(printer)} {verb}s" }
-}
-
-pub fn coins(amount: Int) -> Text { amount.with_noun("coin", "coins") }
-
-fn whom(printer: Printer) -> Str {
-  if printer == :you { "you" } else { name(printer) }
-}
-
-// "river from Seokchan for 1 coin".
-pub fn terms(sale: Sale) -> Text {
-  "{sale.character.name} from {whom(sale.seller)} for {coins(sale.character.price)}"
-}
+import ./shop { Effect, Printer, Shop }
+import ./wording { character_list, coins, does, labels, name, terms, whom }
 
 // `before` is the shop as the turn began.
 pub fn turn(before: Shop, printer: Printer, outcome: Outcome) -> Text {
@@ -82,10 +66,6 @@ fn picking(before: Shop, printer: Printer, character: Character) -> Text {
   "{does(printer, "pick")} {article} {character.name}"
 }
 
-fn names(characters: [Character]) -> Text {
-  characters.map(character => character.name).join(" and ")
-}
-
 fn waiting(shop: Shop, printer: Printer) -> Text {
   blockers = blocking.blockers(shop, printer)
   if blockers.is_empty() {
@@ -95,7 +75,7 @@ fn waiting(shop: Shop, printer: Printer) -> Text {
   var text = does(printer, "wait")
     + if shop.has_pick(printer) { " rather than jam." } else { ", blocked." }
   for holder in blockers {
-    text.add(" {does(holder, "hold")} {names(blocking.withheld(shop, holder, printer))}.")
+    text.add(" {does(holder, "hold")} {character_list(blocking.withheld(shop, holder, printer))}.")
   }
 
   text
@@ -117,7 +97,7 @@ fn stuck_lines(shop: Shop, printer: Printer, stuck: [Printer]) -> Text {
 
 fn need_line(printer: Printer, needed: [Character], holders: [Printer]) -> Text {
   if needed.is_empty() { return "" }
-  "  {does(printer, "need")} {names(needed)} from {holders.map(holder => whom(holder)).join(" or ")}.\n"
+  "  {does(printer, "need")} {character_list(needed)} from {holders.map(holder => whom(holder)).join(" or ")}.\n"
 }
 
 pub fn ending(ledger: Ledger) -> Text {

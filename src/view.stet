@@ -6,18 +6,7 @@ import ./layout { Row }
 import ./ledger { Ledger }
 import ./pages { Page }
 import ./shop { OpenPage, Printer, Shop }
-
-pub table name(printer: Printer) -> Str {
-  :you      => "You"
-  :seokchan => "Seokchan"
-  :daldam   => "Daldam"
-}
-
-// The pieces' labels, from the commonest character to the rarest.
-pub fn labels(pieces: [Character]) -> Text {
-  if pieces.is_empty() { return "-" }
-  pieces.sorted_by(piece => Int(piece)).map(piece => piece.name).join(" ")
-}
+import ./wording { labels, name }
 
 // A label for each piece that's needed, in brackets if the case can't supply it.
 fn needs(shop: Shop, needed: fn(Character) -> Int) -> List<Text> {
