@@ -4,7 +4,7 @@ import ./font { Character }
 import ./game { Outcome }
 import ./ledger { Ledger, fine }
 import ./pages { Page }
-import ./shop { Effect, Printer, Shop }
+import ./shop { Effect, Jam, Printer, Shop }
 import ./wording { character_list, coins, does, labels, name, terms, whom }
 
 // `before` is the shop as the turn began.
@@ -14,44 +14,72 @@ pub fn turn(before: Shop, printer: Printer, outcome: Outcome) -> Text {
     :waited => waiting(before, printer)
     :picked(character, effect) => {
       after = before.with_piece_set(printer, character)
-      "{picking(before, printer, character)}.{printing_or_jam(after, printer, effect)}"
+      followed_by(picking(before, printer, character), printing_or_jam(after, printer, effect))
     }
     :bought(sale, effect) => {
       after = before.with_piece_sold(printer, sale)
-      "{does(printer, "buy")} {terms(sale)}.{printing_or_jam(after, printer, effect)}"
+      followed_by("{does(printer, "buy")} {terms(sale)}.", printing_or_jam(after, printer, effect))
     }
     :swapped(page, effect) => swapping(before, printer, page, effect)
   }
 }
 
+fn followed_by(sentence: Str, sequel: Text?) -> Text {
+  if sequel is some(more) { "{sentence} {more}" } else { sentence }
+}
+
 fn swapping(before: Shop, printer: Printer, page: Page, effect: Effect) -> Text {
   given_up = before.bench(printer) else panic("a printer who swaps has a page")
   titles = "\"{given_up.page.title}\" for \"{page.title}\""
-  var text = "{does(printer, "swap")} {titles}: {labels(page.text)}."
+  var lines: List<Text> = ["{does(printer, "swap")} {titles}: {labels(page.text)}."]
 
   returned = given_up.left_out_of(page)
-  if not returned.is_empty() { text.add("\nBack to the case: {labels(returned)}.") }
-  if effect is :set { return text }
+  if not returned.is_empty() { lines.push(returning(returned)) }
 
   after = before.with_page_swapped(printer, page)
-  "{text}\n{printing_or_jam(after, printer, effect).trim_start()}"
+  if printing_or_jam(after, printer, effect) is some(sequel) { lines.push(sequel) }
+  lines.join("\n")
 }
 
+fn returning(pieces: [Character]) -> Text { "Back to the case: {labels(pieces)}." }
+
 // `after` is the shop just after the type was set.
-fn printing_or_jam(after: Shop, printer: Printer, effect: Effect) -> Text {
+fn printing_or_jam(after: Shop, printer: Printer, effect: Effect) -> Text? {
   match effect {
-    :set => ""
+    :set => none
     :printed(page) => {
       impression = page.text.map(piece => piece.hanja).join("")
-      " \"{page.title}\" is printed, for {coins(page.pay())}: {impression}"
+      "\"{page.title}\" is printed, for {coins(page.pay())}: {impression}"
     }
-    :jammed(jam) => {
-      var text = " JAM! No order of finishing the pages works.\n"
-      for stuck in jam.stuck { text.add(stuck_lines(after, stuck, jam.stuck)) }
-      text
-        + "  {does(printer, "pay")} a fine of {coins(fine)}. Back to the case: {labels(jam.returned)}."
-    }
+    :jammed(jam) => jam_report(after, printer, jam)
   }
+}
+
+fn jam_report(jammed: Shop, culprit: Printer, jam: Jam) -> Text {
+  var lines: List<Text> = ["JAM! No order of finishing the pages works."]
+  for stuck in jam.stuck { lines.append(stuck_lines(jammed, stuck, jam.stuck)) }
+  lines.push("{does(culprit, "pay")} a fine of {coins(fine)}. {returning(jam.returned)}")
+  lines.join("\n  ")
+}
+
+// A line for each of the other stuck printers whose type this one can't do without, and a last one
+// for the type that either of them could supply.
+fn stuck_lines(shop: Shop, printer: Printer, stuck: [Printer]) -> List<Text> {
+  others = stuck.filter(other => other != printer)
+  var lines = List<Text>(), from_either = blocking.needed_from(shop, others, printer)
+  for holder in others {
+    needed = blocking.needed_from(shop, [holder], printer)
+    if not needed.is_empty() { lines.push(need_line(printer, needed, [holder])) }
+    from_either.retain(character => not needed.has(character))
+  }
+
+  if not from_either.is_empty() { lines.push(need_line(printer, from_either, others)) }
+  lines
+}
+
+fn need_line(printer: Printer, needed: [Character], holders: [Printer]) -> Text {
+  sources = holders.map(holder => whom(holder)).join(" or ")
+  "{does(printer, "need")} {character_list(needed)} from {sources}."
 }
 
 fn picking(before: Shop, printer: Printer, character: Character) -> Text {
@@ -63,7 +91,7 @@ fn picking(before: Shop, printer: Printer, character: Character) -> Text {
     "a"
   }
 
-  "{does(printer, "pick")} {article} {character.name}"
+  "{does(printer, "pick")} {article} {character.name}."
 }
 
 fn waiting(shop: Shop, printer: Printer) -> Text {
@@ -79,25 +107,6 @@ fn waiting(shop: Shop, printer: Printer) -> Text {
   }
 
   text
-}
-
-// A line for each of the other stuck printers whose type this one can't do without, and a last one
-// for the type that either of them could supply.
-fn stuck_lines(shop: Shop, printer: Printer, stuck: [Printer]) -> Text {
-  others = stuck.filter(other => other != printer)
-  var text = "", from_either = blocking.needed_from(shop, others, printer)
-  for holder in others {
-    needed = blocking.needed_from(shop, [holder], printer)
-    text.add(need_line(printer, needed, [holder]))
-    from_either.retain(character => not needed.has(character))
-  }
-
-  text + need_line(printer, from_either, others)
-}
-
-fn need_line(printer: Printer, needed: [Character], holders: [Printer]) -> Text {
-  if needed.is_empty() { return "" }
-  "  {does(printer, "need")} {character_list(needed)} from {holders.map(holder => whom(holder)).join(" or ")}.\n"
 }
 
 pub fn ending(ledger: Ledger) -> Text {

@@ -8,26 +8,29 @@ import ./pages { Page }
 import ./shop { OpenPage, Printer, Shop }
 import ./wording { labels, name }
 
-// A label for each piece that's needed, in brackets if the case can't supply it.
-fn needs(shop: Shop, needed: fn(Character) -> Int) -> List<Text> {
+// A label for each piece, in the font's order, or a dash if there are none. `count` says how many
+// there are of a character, and `label` words the nth of them, counting from 1.
+fn marked_labels(count: fn(Character) -> Int, label: fn(Character, Int) -> Text) -> List<Text> {
   var words = List<Text>()
   for character in Character.all {
-    for nth in 1..=needed(character) {
-      words.push(
-        if nth <= shop.in_case(character) { "{character.name}" } else { "({character.name})" }
-      )
-    }
+    for nth in 1..=count(character) { words.push(label(character, nth)) }
   }
 
   if words.is_empty() { ["-"] } else { words }
 }
 
-// The labels of a page's pieces, with a star on the one that was bought.
+// The pieces that are needed, in brackets if the case can't supply them.
+fn needs(shop: Shop, needed: fn(Character) -> Int) -> List<Text> {
+  marked_labels(needed, (c, nth) => if nth <= shop.in_case(c) { c.name } else { "({c.name})" })
+}
+
+// A page's pieces, with a star on the one that was bought.
 fn holdings(open: OpenPage) -> Text {
-  listed = labels(open.pieces)
-  :held(bought) = open.purchase else return listed
-  (before, some(after)) = listed.cut_text(bought.name) else panic("a bought piece is in its page")
-  "{before}{bought.name}*{after}"
+  words = marked_labels(
+    c => c.count_in(open.pieces),
+    (c, nth) => if nth == 1 and open.purchase == :held(c) { "{c.name}*" } else { c.name },
+  )
+  words.join(" ")
 }
 
 fn purchases_used(shop: Shop) -> Text {
@@ -89,14 +92,11 @@ pub fn ledger_table(ledger: Ledger) -> Text {
 }
 
 fn victims(ledger: Ledger, holder: Printer) -> List<Text> {
-  var entries = List<Text>()
-  for printer in Printer.all {
-    turns = ledger.times_blocked(holder, printer)
-    if turns > 0 {
-      if edit entries.last() is some(previous) { previous.add(",") }
-      entries.push("{name(printer)} for {turns.with_noun("turn", "turns")}")
-    }
-  }
-
-  if entries.is_empty() { ["nobody"] } else { entries }
+  blocked = Printer.all.filter(printer => ledger.times_blocked(holder, printer) > 0)
+  last = blocked.last() else return ["nobody"]
+  blocked.map(printer => {
+    turns = ledger.times_blocked(holder, printer).with_noun("turn", "turns")
+    comma = if printer == last { "" } else { "," }
+    "{name(printer)} for {turns}{comma}"
+  })
 }
