@@ -26,9 +26,10 @@ fn needs(shop: Shop, needed: fn(Character) -> Int) -> List<Text> {
 
 // A page's pieces, with a star on the one that was bought.
 fn holdings(open: OpenPage) -> Text {
+  :held(bought) = open.purchase else return labels(open.pieces)
   words = marked_labels(
     c => c.count_in(open.pieces),
-    (c, nth) => if nth == 1 and open.purchase == :held(c) { "{c.name}*" } else { c.name },
+    (c, nth) => if c == bought and nth == 1 { "{c.name}*" } else { c.name },
   )
   words.join(" ")
 }
