@@ -50,60 +50,51 @@ test "a rival claims the page that pays best for its time, unless its type is ou
   expect choose_move(game) == :claim_page(if king_is_out { 0 } else { 1 })
 }
 
-test "three rivals always finish the book" (seed: Int) {
+// No rule limits a game's length, so this is only here to make an endless one fail its test. The
+// players below took at most 161 turns, counting the rivals' too, over 30,000 seeds.
+const max_turns = 300
+
+fn check_book_is_finished<E>(seed: Int, players_turn: fn(edit Game) -> Outcome fails E) {
   var game = Game.shuffled(seed)
-  for _ in 0..300 {
+  for _ in 0..max_turns {
     if game.is_over() { break }
-    _ = take_turn(edit game)
+    _ = if game.turn == :you { players_turn(edit game) } else { take_turn(edit game) }
   }
 
   expect game.ledger.pages_printed() == 12
 }
 
-test "a player who hoards and waits whenever they may can't hold up the book" (seed: Int) {
-  var game = Game.shuffled(seed)
-  for _ in 0..300 {
-    if game.is_over() { break }
-    is_stalling = game.turn == :you and game.refusal(:wait) is none
-    _ = game.play(if is_stalling { :wait } else { choose_move(game) })
-  }
+// Waits if that's allowed, and otherwise plays as a rival would.
+fn stall(edit game: Game) -> Outcome {
+  if game.refusal(:wait) is none { game.play(:wait) } else { take_turn(edit game) }
+}
 
-  expect game.ledger.pages_printed() == 12
+test "three rivals always finish the book" (seed: Int) { check_book_is_finished(seed, take_turn) }
+
+test "a player who hoards and waits whenever they may can't hold up the book" (seed: Int) {
+  check_book_is_finished(seed, stall)
 }
 
 test "a player who jams whenever they can doesn't hold up the book" (seed: Int) {
   waits_for_a_chance = each(false, true)
-  var game = Game.shuffled(seed)
-  for _ in 0..600 {
-    if game.is_over() { break }
+  check_book_is_finished(seed, (edit game) => {
     jam = Character.all.first_where(
       c => game.shop.can_pick(:you, c) and not game.shop.is_safe_pick(:you, c)
     )
-    if game.turn == :you and jam is some(character) {
-      expect game.play(:pick(character)) is :picked(_, :jammed(_))
-    } else if game.turn == :you and waits_for_a_chance and game.refusal(:wait) is none {
-      _ = game.play(:wait)
-    } else {
-      _ = take_turn(edit game)
-    }
-  }
-
-  expect game.ledger.pages_printed() == 12
+    character = jam
+      else return if waits_for_a_chance { stall(edit game) } else { take_turn(edit game) }
+    outcome = game.play(:pick(character))
+    expect outcome is :picked(_, :jammed(_))
+    outcome
+  })
 }
 
 test "a player who buys whenever they can doesn't hold up the book" (seed: Int) {
   prefers_jams = each(false, true)
-  var game = Game.shuffled(seed)
-  for _ in 0..600 {
-    if game.is_over() { break }
+  check_book_is_finished(seed, (edit game) => {
     chosen =
       game.shop.sales(:you).min_by(sale => game.shop.is_safe_purchase(:you, sale) == prefers_jams)
-    if game.turn == :you and chosen is some(sale) {
-      _ = game.play(:buy(sale.character, sale.seller))
-    } else {
-      _ = take_turn(edit game)
-    }
-  }
-
-  expect game.ledger.pages_printed() == 12
+    sale = chosen else return take_turn(edit game)
+    game.play(:buy(sale.character, sale.seller))
+  })
 }
