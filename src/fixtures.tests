@@ -54,6 +54,26 @@ pub fn random_turns(seed: Int) -> List<(Game, Move)> {
   turns
 }
 
+// A shop, a printer in it who has a page, and the piece that they pick next, if the case has one.
+pub data Visit { shop: Shop, printer: Printer, pick: Character? }
+
+// A walk through shops in which printers pick at random, and in no order, so that they often jam.
+pub fn random_visits(seed: Int, count: Int) -> List<Visit> {
+  var shop = Shop.new(), rng = random.new(seed), visits = List<Visit>()
+  for _ in 0..count {
+    printer = Printer.all[rng.below(3)]
+    if not shop.has_page(printer) {
+      shop.open_page(printer, pages.manuscript[rng.below(pages.manuscript.size)])
+    }
+
+    pick = rng.choice(Character.all.filter(c => shop.can_pick(printer, c)))
+    visits.push(Visit { shop, printer, pick })
+    if pick is some(character) { _ = shop.pick(printer, character) }
+  }
+
+  visits
+}
+
 // The lines that pass 80 columns. All that a game prints is ASCII, or a hanja, which takes two.
 pub fn wide_lines(text: Str) -> List<Str> {
   text.lines().filter(line => line.char_list().sum(c => if Int(c) < 128 { 1 } else { 2 }) > 80)

@@ -1,5 +1,4 @@
-import random
-import ./fixtures { page_of, shop_with }
+import ./fixtures { Visit, page_of, random_visits, shop_with }
 
 test "a held piece is out of reach until its page is printed" {
   var shop = shop_with([[:king, :sky], [:king]])
@@ -59,11 +58,18 @@ test "a sale moves one piece, which the seller needs again and can't buy back" {
   expect shop.buy(:you, Sale { character: :king, seller: :seokchan }) == :printed(page_of([:king]))
 }
 
-test "a buyer's other piece of the same character is still for sale" {
-  var shop = shop_with([[:river, :river, :sky], [:river, :pine], [:river]])
+// The player holds both rivers, and bought one of them from Seokchan.
+fn shop_with_a_bought_river() -> Shop {
+  var shop = shop_with([[:river, :river, :sky], [:river, :pine]])
   _ = shop.pick(:you, :river)
   _ = shop.pick(:seokchan, :river)
   _ = shop.buy(:you, Sale { character: :river, seller: :seokchan })
+  shop
+}
+
+test "a buyer's other piece of the same character is still for sale" {
+  var shop = shop_with_a_bought_river()
+  shop.open_page(:daldam, page_of([:river]))
 
   yours = Sale { character: :river, seller: :you }
   expect shop.sales(:daldam) == [yours]
@@ -108,15 +114,6 @@ test "a swap that leaves no order of finishing is a jam, and the new page stays"
   expect shop.bench(:you) == OpenPage { page: page_of([:bell, :king]) } and shop.case.size == 10
 }
 
-// The player holds both rivers, and bought one of them from Seokchan.
-fn shop_with_a_bought_river() -> Shop {
-  var shop = shop_with([[:river, :river, :sky], [:river, :pine]])
-  _ = shop.pick(:you, :river)
-  _ = shop.pick(:seokchan, :river)
-  _ = shop.buy(:you, Sale { character: :river, seller: :seokchan })
-  shop
-}
-
 test "of two like pieces, the bought one moves over, and still isn't for sale" {
   var shop = shop_with_a_bought_river()
   _ = shop.swap_page(:you, page_of([:river, :moon]))
@@ -145,17 +142,13 @@ fn can_all_finish(case: [Character], open_pages: [OpenPage]) -> Bool {
 }
 
 test "jams match a search of every order, in random play" {
-  var shop = Shop.new(), rng = random.new(1), jams = 0
-  for _ in 0..5000 {
-    printer = Printer.all[rng.below(3)]
-    if not shop.has_page(printer) {
-      shop.open_page(printer, pages.manuscript[rng.below(pages.manuscript.size)])
-    }
-
-    character = rng.choice(Character.all.filter(each => shop.can_pick(printer, each))) else continue
-    after = shop.with_piece_set(printer, character)
-    is_jam = not can_all_finish(after.case, after.benches.filter_map(bench => bench))
-    expect (shop.pick(printer, character) is :jammed(_)) == is_jam
+  var jams = 0
+  for Visit { shop, printer, pick } in random_visits(1, count: 5000) {
+    character = pick else continue
+    unsettled = shop.with_piece_set(printer, character)
+    is_jam = not can_all_finish(unsettled.case, unsettled.benches.filter_map(bench => bench))
+    var after = copy shop
+    expect (after.pick(printer, character) is :jammed(_)) == is_jam
     if is_jam { jams += 1 }
   }
 

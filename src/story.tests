@@ -1,5 +1,4 @@
-import random
-import ./fixtures { game_with, page_of }
+import ./fixtures { Visit, game_with, page_of, random_visits }
 import ./game { Move }
 
 fn told(texts: [List<Character>], moves: [Move]) -> Text {
@@ -134,13 +133,7 @@ fn check_report(report: Str, jammed: Shop, stuck: [Printer]) {
 }
 
 test "a jam names just the type that a stuck printer can't do without, and who has it" (seed: Int) {
-  var shop = Shop.new(), rng = random.new(seed)
-  for _ in 0..300 {
-    printer = Printer.all[rng.below(3)]
-    if not shop.has_page(printer) {
-      shop.open_page(printer, pages.manuscript[rng.below(pages.manuscript.size)])
-    }
-
+  for Visit { shop, printer, pick } in random_visits(seed, count: 300) {
     for sale in shop.sales(printer) {
       var after = copy shop
       :jammed(jam) = after.buy(printer, sale) else continue
@@ -148,10 +141,10 @@ test "a jam names just the type that a stuck printer can't do without, and who h
       check_report(report, shop.with_piece_sold(printer, sale), jam.stuck)
     }
 
-    character = rng.choice(Character.all.filter(c => shop.can_pick(printer, c))) else continue
-    before = shop
-    :jammed(jam) = shop.pick(printer, character) else continue
-    report = turn(before, printer, :picked(character, :jammed(jam)))
-    check_report(report, before.with_piece_set(printer, character), jam.stuck)
+    character = pick else continue
+    var picked = copy shop
+    :jammed(jam) = picked.pick(printer, character) else continue
+    report = turn(shop, printer, :picked(character, :jammed(jam)))
+    check_report(report, shop.with_piece_set(printer, character), jam.stuck)
   }
 }
