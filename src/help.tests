@@ -1,5 +1,5 @@
-import ./choices { Choices }
-import ./fixtures { random_turns }
+import ./fixtures { page_of, shop_with }
+import ./shop { Sale }
 
 fn help_rules_out(way_out: Str) -> Bool {
   text.lower_ascii()
@@ -8,19 +8,17 @@ fn help_rules_out(way_out: Str) -> Bool {
     .any(sentence => sentence.contains(way_out) and sentence.contains("don't count"))
 }
 
-test "help rules out each way to finish that a fined player might point to" (seed: Int) {
-  for (before, move) in random_turns(seed) {
-    var after = copy before
-    :picked(character, :jammed(_)) = after.play(move) else continue
-    jammed = before.shop.with_piece_set(:you, character)
-    if jammed.sales(:you).any(sale => jammed.is_safe_purchase(:you, sale)) {
-      expect help_rules_out("purchase")
-    }
+// A jam is fined even if a purchase or a swap would have cleared it. That would look like a mistake
+// to the player, unless help had said so.
+test "help rules out each way to finish that a fined player might point to" {
+  var before = shop_with([[:king, :bell], [:king, :bell]])
+  _ = before.pick(:seokchan, :king)
+  var jammed = before.with_piece_set(:you, :bell)
+  expect before.pick(:you, :bell) is :jammed(_)
 
-    if not Choices.of(before).can_swap { continue }
-    for page in before.offers() {
-      var swapped = copy jammed
-      if swapped.swap_page(:you, page) is not :jammed(_) { expect help_rules_out("swap") }
-    }
-  }
+  expect jammed.is_safe_purchase(:you, Sale { character: :king, seller: :seokchan })
+  expect help_rules_out("purchase")
+
+  expect jammed.swap_page(:you, page_of([:bell, :sky])) == :set
+  expect help_rules_out("swap")
 }
