@@ -32,10 +32,7 @@ None.
 
 ## Other rules
 ### Turns
-- The player goes first.
-- A printer has one page at a time, and can give it up only by the player's swap, even after a jam.
-  One with no page has to spend their turn claiming one of the three on offer.
-- A fine can leave a printer in debt.
+- A printer has one page at a time, and can give it up only by the player's swap.
 - A player who has swapped, and has nothing to pick and nothing to buy, waits without being asked. One
   whose only purchases would jam is still asked.
 - Pages that are open when the book is finished pay nothing. Printers with equal coins tie.

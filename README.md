@@ -1,48 +1,97 @@
 # The Shared Type Case
 
-A terminal game for one player against two computer printers. It's 1377 at Heungdeok Temple, and
-the three of you are setting a book from one case of eleven pieces of metal type. It fits a terminal
-of 80 columns.
-
-    stet build
-    tmp/main             # a new game
-    tmp/main --seed 3    # the same pages each time
+This is a terminal game about sharing something scarce, for one player against two computer printers.
+It's 1377 at Heungdeok Temple, and you, Seokchan and Daldam are setting a book from one case of eleven
+pieces of metal type. A piece in your page is one that your rivals can't use, so holding it stalls
+them. But if you take a piece that leaves the pages unable to be finished, you've jammed the shop, and
+you pay a fine. Whoever has the most coins when 12 pages are printed wins.
 
 ## How to play
-On your turn, claim a page (`claim 1`), pick one piece for it (`pick king`), buy one, swap your page
-or `wait`. You can also type `look`, `ledger`, `help` or `quit`. With `--seed 3`, those first two
-commands lead here:
+Build the game and start it, in a terminal of at least 80 columns:
+
+    stet build
+    tmp/main
+
+Each game names its seed, and an option such as `--seed 28` deals those pages again.
+
+You go first, and each turn is one move. If you have no page, you have to claim one of the three on
+offer. You then gather its type a piece at a time. The last piece prints the page, which pays you and
+sends its type back to the case.
+
+| Type | To |
+|-|-|
+| `claim 1` | claim the first page on offer |
+| `pick river` | take a piece from the case for your page |
+| `buy river from daldam` | buy a piece from a rival's page |
+| `swap 2` | swap your page for the second one on offer |
+| `wait` | let the turn go |
+| `look`, `ledger` or `help` | see the board, the ledger or the rules, without using your turn |
+| `quit` | leave the game |
+
+You can't wait twice running while the case has a piece that you need. So if you hold out long enough,
+you can force a rival to jam, and they can do the same to you.
+
+### An example
+This plays four turns and then quits. You can also run `tmp/main --seed 28` and type the five lines.
+
+    printf '%s\n' 'claim 1' 'pick river' 'wait' 'pick moon' 'quit' | tmp/main --seed 28
+
+The game shows the board before it asks for a move. After `claim 1` and `pick river`, you see this:
 
     == 0 of 12 pages printed. Coins: You 0, Seokchan 0, Daldam 0 ==
-               Page                Pays  Holds  Needs
-    You        Five Peaks             6  king   sky river pine moon
-    Seokchan   The Lantern Feast      8  bell   sky river moon moon (king)
-    Daldam     The Evening Bell       4  pine   sky (bell)
+               Page                 Pays  Holds  Needs
+    You        Moon on Two Rivers      3  river  (river) moon
+    Seokchan   The Lantern Feast       8  river  sky moon moon (bell) king
+    Daldam     The Evening Bell        4  bell   sky pine
     On offer:
-      1        Heaven's Mandate       5  king   sky sky moon
-      2        Moon on Two Rivers     3  -      river river moon
-      3        The Hermit's Hut       4  -      river pine (pine) moon
-    In the case: sky sky sky river river pine moon moon
+      1        Harvest Night           5  -      sky pine pine moon moon
+      2        The King in Exile       6  river  pine moon moon king
+      3        Moon and Reflection     4  river  sky moon moon
+    In the case: sky sky sky pine pine moon moon king
+    Pick a piece: moon. Or wait.
+    Or buy river from Seokchan for 1 coin.
+    Or swap your page, 1 to 3.
 
-A piece in brackets isn't in the case. Daldam is waiting for Seokchan's bell, and Seokchan for your
-king. That's no jam, since the pages can be finished with yours first.
+A piece in brackets is one that the case can't supply. You're waiting for Seokchan's river, and
+Seokchan for Daldam's bell. That's no jam, since Daldam can finish first, then Seokchan, and then you.
 
-- A page's last piece prints it. You're paid, and its type goes back to the case.
-- If your pick leaves no order in which all of the open pages can be finished, you've jammed the
-  shop. You pay 3 coins and return your type. The game doesn't warn you. Purchases and swaps still
-  to come don't count as a way to finish.
-- You can't wait twice running while the case has a piece that you need. So if you hold out long
-  enough, you can force a rival to jam, and they can do the same to you.
-- Whoever is richest when 12 pages are printed wins.
+### A jam
+Seokchan needs both moons, so it isn't safe for you to take one. You `wait`, and Seokchan picks one of
+them. Now you can't wait again, and `pick moon` takes the other:
 
-## Buying
+    You pick the last moon. JAM! No order of finishing the pages works.
+      You need river from Seokchan.
+      Seokchan needs moon from you.
+      You pay a fine of 3 coins. Back to the case: river moon.
+
+A move jams the shop if it leaves no order in which all of the open pages can be finished, and is
+*safe* if it doesn't. Whoever jams pays 3 coins and returns their type, but keeps their page. The game
+doesn't warn you. Here `buy river` would have been safe, but purchases and swaps still to come don't
+count as a way to finish.
+
+### The ledger
+Every game ends with the ledger. In the example, Daldam prints a page before you `quit`:
+
+    Ledger    Pages  Earned  Trade  Jams  Coins  Blocked
+    You           0       0      0     1     -3  nobody
+    Seokchan      0       0      0     0      0  You for 2 turns
+    Daldam        1       4      0     0      4  nobody
+
+- **Pages** is how many pages the printer has printed, and **Earned** is what those paid.
+- **Trade** is the coins that they got by selling pieces, less those that they spent buying.
+- **Jams** is how many times they've jammed the shop.
+- **Coins** is Earned plus Trade, less 3 for each jam. It decides the winner, and can go below 0.
+- **Blocked** says whom they've held up, and for how many turns. You began two turns with no safe
+  pick, while Seokchan held a river that your page was short of.
+
+### Buying
 Once for each page that you claim, you may spend your turn buying a piece that's in brackets from
 another printer's page. Type `buy river from daldam`, or `buy r d`, or just `buy river` if only one
 printer has it for sale. The prompt lists every purchase that you may make, safe or not, and you can
 type one in its words, as in `buy river from Daldam for 1 coin`. A wrong price is refused.
 
 - You pay the seller 1 coin, or 2 for king or bell, even if that means debt. They can't refuse, and
-  need the piece again. The ledger's Trade column is coins from sales, less coins spent.
+  need the piece again.
 - A purchase prints or jams as a pick does. After a jam the bought piece goes back to the case with
   the rest, the seller keeps the price, and you can't buy again for that page.
 - A bought piece isn't for sale until it has been back in the case. The board shows it as `river*`,
@@ -52,7 +101,7 @@ type one in its words, as in `buy river from Daldam for 1 coin`. A wrong price i
 - Rivals buy too, but only with no safe pick, to print a page or when they can't wait again. They
   never buy into a jam, and they prefer the poorer seller.
 
-## Swapping
+### Swapping
 Once a game, you may spend your turn swapping your page for one on offer, by typing `swap 2`. There's
 no fee, and rivals never swap. Until you do, you're asked every turn, and the board lists the offers,
 with the pieces that would move over under Holds, and the rest under Needs.
@@ -67,61 +116,73 @@ with the pieces that would move over under Holds, and the rest under Needs.
 - If you can't wait again you may swap instead, and then wait next turn.
 
 ## What's proved
+`stet prove` shows that these hold in every game. src/game_rules.stet has the rules for a move.
+
+### Turns
+- Each move passes the turn on, from you to Seokchan to Daldam. A refused move changes nothing.
+- A printer with a page may pick any piece that it needs and the case has. They're refused a wait
+  exactly when they have a piece to pick, and also waited with one to pick on their last turn.
+- Once you're asked for a move, none is made for you but the one that your last line was read as. So a
+  hint never costs a turn or a coin.
+
+### Pages, type and coins
 - Every piece of type is in the case or in exactly one page.
-- A jam is declared exactly when a pick, a purchase or a swap leaves no order of finishing the open
-  pages by picks alone. It's still a jam if a later purchase or swap could have cleared it.
-- Whoever jams pays 3 coins, returns all of their type and keeps their page.
+- No page is dealt twice. A printer with no page has three to choose from. They get the one that they
+  chose, and it leaves the offers for good.
 - A page's last piece prints it. Its printer is credited with the page, and paid a coin for each
   piece, and one more for each king or bell.
 - Only printing, a jam or a sale changes anyone's coins. Only those, or a swap, take type from a page.
-- A sale moves just one piece from the seller to the buyer, who pays 1 coin, or 2 for king or bell. So
-  the ledger's Trade column always adds up to 0.
+
+### Jams and blocking
+- A jam is declared exactly when a pick, a purchase or a swap leaves no order of finishing the open
+  pages by picks alone. It's still a jam if a later purchase or swap could have cleared it.
+- Whoever jams pays 3 coins, returns all of their type and keeps their page.
+- No turn begins in a jammed shop. While a page is open, somebody has a safe pick.
+- A turn counts as blocked exactly when its printer begins it with a page and no safe pick, whatever
+  they then do. The ledger blames just those others who hold a character that the case has too few of
+  for that page, and there's always at least one.
+
+### Purchases and swaps
 - A printer may buy exactly when they haven't bought since they last claimed a page, the case has too
   few of the character for their page, and the seller holds one that wasn't bought. A jam doesn't give
   the purchase back, and nobody can take a bought piece from its buyer.
+- A sale moves just one piece from the seller to the buyer, who pays 1 coin, or 2 for king or bell. So
+  the ledger's Trade column always adds up to 0.
 - You may swap for any of three offers, exactly when you have a page and haven't swapped in this game.
   A rival can't swap. The page given up leaves the game for good.
 - A swap moves over as many pieces as have a place, a bought one first, and returns the rest. It
   prints the new page if that completes it. It neither uses the purchase nor gives it back, and
   changes no rival's page, pieces or coins.
-- No turn begins in a jammed shop. While a page is open, somebody has a safe pick, which is one that
-  doesn't jam.
+
+### The rivals
 - A rival takes a safe pick whenever it has one. With none, it makes a safe purchase if that prints
-  its page or it can't wait again, and it buys at no other time. It jams only when it has no safe pick
-  and no safe purchase, and can't wait again.
-- A printer with a page may pick any piece that it needs and the case has. They're refused a wait
-  exactly when they have a piece to pick, and also waited with one to pick on their last turn.
-- Each move passes the turn on, from you to Seokchan to Daldam. A refused move changes nothing.
-- No page is dealt twice. A printer with no page has three to choose from. They get the one that they
-  chose, and it leaves the offers for good.
-- A turn counts as blocked exactly when its printer begins it with a page and no safe pick. The ledger
-  blames just those others who hold a character that the case has too few of for that page, and
-  there's always at least one.
+  its page or it can't wait again, and it buys at no other time.
+- A rival jams only when it has no safe pick and no safe purchase, and can't wait again.
+
+### The end of the game
 - The book is finished exactly when 12 pages are printed, and the leaders are those with the most
   coins.
 - Short of a crash, a signal or input that can't be read, a game is left unfinished only by the whole
   word `quit` or the end of input.
-- Once you're asked for a move, none is made for you but the one that your last line was read as. So a
-  hint never costs a turn or a coin.
-
-The proofs don't say that you're asked whenever you have a move to choose, which move a typed line
-stands for, or that what's printed matches the game's state. Those are only tested.
 
 ## What's only tested
-- Reading commands, and all that's printed, including who is named as the winner, and who is said to
-  need what from whom in a jam.
-- In random games: that no line passes 80 columns, that the board shows every piece under its heading,
-  that each purchase in a prompt can be typed back, and that what a refusal says is true.
-- That a seed repeats its deal, which page, safe pick and purchase a rival prefers, and when the
-  player waits unasked.
-- That games end, however the player moves. test/games_end.stet searches a model of the game for a
-  way to play for ever, with every three of the manuscript's pages and every way to share the type
-  among them. It tries only picks and waits, since an endless game would run out of purchases and
-  swaps. That the real game and its rivals agree with the model, purchases and the swap included, is
-  tested in random play. The result holds only for these pages, this font and this preference of the
-  rivals, so it's searched again by `stet test --scripts`.
+The proofs don't say which move a typed line stands for, that you're asked just when you have a move
+to choose, or that what's printed matches the game's state. `stet test --scripts` tests those,
+including who is named as the winner, and who is said to need what from whom in a jam. It also tests
+that a seed repeats its deal, and which page, safe pick and purchase a rival prefers.
+
+Some of the tests play random games. They check that no line passes 80 columns, that the board shows
+every piece under its heading, that each purchase in a prompt can be typed back, and that what a
+refusal says is true.
+
+It isn't proved that every game ends, however you move. Instead, test/games_end.stet searches a model
+of the game for a way to play for ever, with every three of the manuscript's pages and every way to
+share the type among them. It tries only picks and waits, since an endless game would run out of
+purchases and swaps. Random play tests that the real game and its rivals agree with the model,
+purchases and the swap included. The result holds only for these pages, this font and this preference
+of the rivals, so `stet test --scripts` runs the search again.
 
 ## What's checked at run time
-That a page needs no more of a character than the font has, that a game starts with at least 17
-pages, that a piece is picked or sold only to a page that needs it, from the case or by an allowed
-sale, and that no count overflows.
+The program checks a few things as it runs, and would stop if one were false. A page may need no more
+of a character than the font has, and a game has to start with at least 17 pages. A piece may go only
+to a page that needs it, either from the case or by an allowed sale. No count may overflow.

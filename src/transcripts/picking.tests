@@ -2,7 +2,7 @@
 import server/scenarios
 import /src/main { text_after, transcript }
 
-test "the README's opening leads to the board that it shows" with scenarios {
+test "a chain of printers who wait for each other's type is no jam" with scenarios {
   expect transcript("claim 1\npick king\n", seed: 3).contains("""
     == 0 of 12 pages printed. Coins: You 0, Seokchan 0, Daldam 0 ==
                Page                Pays  Holds  Needs
